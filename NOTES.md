@@ -1,0 +1,14 @@
+# Notes
+
+## Open questions about the spec
+- **What does it mean for a marker to lag?** P-squared keeps each marker within a rank or two of its ideal rank however far a stream drifts, so lag in rank says nothing. It's the height that falls behind. So here a marker lags when readings keep landing on one side of it far more often than its percentile allows.
+- **Which percentile is the "exact" one?** There are several definitions. This package takes the one that P-squared's ideal ranks come from, which is also NumPy's default: percentile p of n readings is at rank 1 + (n - 1) p / 100, on a straight line between the readings on either side.
+
+## Rules that always hold
+1. Markers never fall out of order.
+2. A curved adjustment that would cross a neighbor is replaced by a straight one.
+3. The count, the minimum and the maximum are exact.
+4. Until there are more readings than markers, every percentile is exact.
+5. An estimate is always a real number between the minimum and the maximum, and a higher percentile never gets a lower one.
+6. A tracker never grows past its markers, however many readings it gets.
+7. A reading that's refused changes nothing, and no finite reading is refused.
