@@ -1,0 +1,53 @@
+// Decides which percentile each marker follows.
+
+// The markers for a choice of percentiles. Make one, and give it to any number of trackers, which
+// each keep only a pointer to it.
+pub type Layout { percents: Frozen<Percents> }
+
+type Percents { named: List<F64>, marked: List<F64> }
+  claim @marked.size >= 3
+  claim every percent in @named { 0.0 <= percent <= 100.0 }
+
+pub data BadPercentile { percent: F64 }
+
+BadPercentile is Shown {
+  fn text(self) -> Text { "percentile {@percent} isn't between 0 and 100" }
+}
+
+// Lays out markers for percentiles from 0 to 100, so the median is 50 and not 0.5. They may come in
+// any order, and may repeat. There's a marker for each, one for the minimum, one for the maximum,
+// and one halfway between each two of those.
+pub fn Layout.new(percents: [F64]) -> Layout fails BadPercentile {
+  claim succeeds == every percent in percents { 0.0 <= percent <= 100.0 }
+  claim if succeeds { identical(result.named_percents(), percents) }
+
+  for percent in percents { check_percent(percent) }
+
+  var inner = percents.filter(percent => 0.0 < percent < 100.0)
+  inner.sort()
+  inner.dedup()
+
+  var marked: List<F64> = [0.0]
+  for percent in inner { mark_up_to(edit marked, percent) }
+  mark_up_to(edit marked, 100.0)
+
+  Layout { percents: Frozen.of(Percents { named: copy percents, marked }) }
+}
+
+fn mark_up_to(edit marked: List<F64>, percent: F64) {
+  halfway = (marked[marked.size - 1] + percent) / 2.0
+  marked.push(halfway)
+  marked.push(percent)
+}
+
+pub fn check_percent(percent: F64) fails BadPercentile {
+  if not (0.0 <= percent <= 100.0) { fail BadPercentile { percent } }
+}
+
+// The percentiles that were asked for, just as they were given.
+pub fn Layout.named_percents(self) -> [F64] { @percents.named }
+
+// The percentile that each marker follows, rising from 0 to 100.
+pub fn Layout.marker_percents(self) -> [F64] { @percents.marked }
+
+pub fn Layout.marker_count(self) -> Size { @percents.marked.size }
