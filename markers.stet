@@ -36,6 +36,88 @@ pub fn insert(edit markers: List<Marker>, reading: F64) {
   for at in place + 1..markers.size { markers[at].rank = at + 1 }
 }
 
+// Takes in a later reading without keeping it. Each marker above it goes up a rank, and the ends
+// stretch to cover it.
+pub fn count_in(edit markers: [Marker], reading: F64) {
+  proved require in_order(markers), markers.size >= 2, reading.is_finite()
+
+  spec last = markers.size - 1
+  claim in_order(markers)
+  claim markers[0].rank == (old markers)[0].rank
+  claim markers[last].rank == (old markers)[last].rank + 1
+  claim markers[0].height == min((old markers)[0].height, reading)
+  claim markers[last].height == max((old markers)[last].height, reading)
+
+  top = markers.size - 1
+  if reading < markers[0].height { markers[0].height = reading }
+  if reading > markers[top].height { markers[top].height = reading }
+
+  markers[top].rank += 1
+  for at in 1..top { markers[at].rank += Int(reading < markers[at].height) }
+}
+
+// Shifts each inner marker one rank toward its ideal rank, if it's a whole rank or more from there
+// and no neighbor is in the way.
+pub fn adjust(edit markers: [Marker], percents: [F64]) {
+  proved require in_order(markers), markers.size >= 2, percents.size == markers.size
+
+  spec last = markers.size - 1
+  claim in_order(markers)
+  claim identical(markers[0], (old markers)[0]) and identical(markers[last], (old markers)[last])
+
+  top = markers.size - 1
+  count = markers[top].rank
+  for at in 1..top {
+    invariant in_order(markers)
+
+    below = markers[at - 1]
+    marker = markers[at]
+    above = markers[at + 1]
+    ranks_short = ideal_rank(percents[at], count) - F64(marker.rank)
+    if ranks_short >= 1.0 and marker.rank + 1 < above.rank {
+      markers[at] = shifted(marker, toward: above, away_from: below)
+    } else if ranks_short <= -1.0 and marker.rank - 1 > below.rank {
+      markers[at] = shifted(marker, toward: below, away_from: above)
+    }
+  }
+}
+
+// Where a marker stands after one step toward a neighbor.
+fn shifted(marker: Marker, toward: Marker, away_from: Marker) -> Marker {
+  spec curve = curved_height(marker, toward, away_from)
+  spec stays_inside =
+    toward.height < curve < away_from.height or away_from.height < curve < toward.height
+  claim identical(result.height, if stays_inside { curve } else { straight_height(marker, toward) })
+
+  // A curve that overflowed fails this test too.
+  curved = curved_height(marker, toward, away_from)
+  fits = min(toward.height, away_from.height) < curved < max(toward.height, away_from.height)
+  Marker {
+    height: if fits { curved } else { straight_height(marker, toward) },
+    rank: if toward.rank > marker.rank { marker.rank + 1 } else { marker.rank - 1 },
+  }
+}
+
+// The height one rank along the parabola through a marker and both of its neighbors.
+fn curved_height(marker: Marker, toward: Marker, away_from: Marker) -> F64 {
+  ahead = ranks_apart(marker, toward)
+  behind = ranks_apart(marker, away_from)
+  slope_ahead = (toward.height - marker.height) / ahead
+  slope_behind = (marker.height - away_from.height) / behind
+  marker.height + ((behind + 1.0) * slope_ahead + (ahead - 1.0) * slope_behind) / (ahead + behind)
+}
+
+// The height one rank along the straight line from a marker to its neighbor.
+fn straight_height(marker: Marker, toward: Marker) -> F64 {
+  claim if marker.height.is_finite() and toward.height.is_finite() and marker.rank != toward.rank {
+    min(marker.height, toward.height) <= result <= max(marker.height, toward.height)
+  }
+
+  part_way(marker.height, toward.height, 1.0 / ranks_apart(marker, toward))
+}
+
+fn ranks_apart(a: Marker, b: Marker) -> F64 { F64((a.rank - b.rank).abs()) }
+
 // Reads a height off the straight lines that join the markers.
 pub fn height_at(markers: [Marker], rank: F64) -> F64 {
   proved require in_order(markers), markers.size > 0

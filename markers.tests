@@ -27,3 +27,41 @@ test "heights between markers lie on straight lines" {
 test "halfway between the lowest and highest floats is 0" {
   expect height_at(started_with([F64.max_value(), -F64.max_value()]), 1.5) == 0.0
 }
+
+test "a step either way follows the parabola through the neighbors" {
+  // Each height is the square of its rank.
+  below = Marker { height: 1.0, rank: 1 }
+  marker = Marker { height: 16.0, rank: 4 }
+  above = Marker { height: 81.0, rank: 9 }
+  expect shifted(marker, above, below) == Marker { height: 25.0, rank: 5 }
+  expect shifted(marker, below, above) == Marker { height: 9.0, rank: 3 }
+}
+
+test "a curve that would cross a neighbor is replaced by a straight line" {
+  marker = Marker { height: 0.0, rank: 3 }
+  up = shifted(marker, Marker { height: 1.0, rank: 5 }, Marker { height: -100.0, rank: 1 })
+  expect up == Marker { height: 0.5, rank: 4 }
+  down = shifted(marker, Marker { height: -1.0, rank: 1 }, Marker { height: 100.0, rank: 5 })
+  expect down == Marker { height: -0.5, rank: 2 }
+}
+
+test "a marker waits while its neighbor holds the next rank" {
+  var markers = started_with([1.0, 2.0, 3.0, 4.0, 5.0])
+  count_in(edit markers, 6.0)
+  adjust(edit markers, [0.0, 49.5, 99.0, 99.5, 100.0])
+  expect markers.map(marker => marker.rank) == [1, 2, 3, 5, 6]
+}
+
+test "the worked example in Jain and Chlamtac's paper" {
+  var markers = started_with([0.02, 0.15, 0.74, 3.39, 0.83])
+  for reading in [
+    22.37, 10.15, 15.43, 38.62, 15.92, 34.60, 10.28, 1.47, 0.40, 0.05, 11.39, 0.27, 0.42, 0.09,
+    11.37,
+  ] {
+    count_in(edit markers, reading)
+    adjust(edit markers, [0.0, 25.0, 50.0, 75.0, 100.0])
+  }
+
+  expect markers.map(marker => marker.rank) == [1, 6, 10, 16, 20]
+  expect markers.map(marker => marker.height.round_to(2)) == [0.02, 0.49, 4.44, 17.2, 38.62]
+}
