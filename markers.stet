@@ -19,6 +19,15 @@ pub spec fn has_every_rank(markers: [Marker]) -> Bool {
 
 pub spec fn heights(markers: [Marker]) -> [F64] { markers.map(marker => marker.height) }
 
+// A height is on the same side of each marker as its rank is. So it's the height of the marker at
+// that rank, or else lies between the two on either side.
+pub spec fn agrees_with(markers: [Marker], rank: F64, height: F64) -> Bool {
+  every marker in markers {
+    (if rank >= F64(marker.rank) { height >= marker.height })
+      and (if rank <= F64(marker.rank) { height <= marker.height })
+  }
+}
+
 // The rank at which a percentile lies among `count` readings. The division comes last, so that a
 // whole percentile that lies on a whole rank gets exactly that rank.
 pub fn ideal_rank(percent: F64, count: Size) -> F64 { 1.0 + F64(count - 1) * percent / 100.0 }
@@ -120,9 +129,10 @@ fn ranks_apart(a: Marker, b: Marker) -> F64 { F64((a.rank - b.rank).abs()) }
 
 // Reads a height off the straight lines that join the markers.
 pub fn height_at(markers: [Marker], rank: F64) -> F64 {
-  proved require in_order(markers), markers.size > 0
+  proved require in_order(markers), markers.size > 0, rank >= F64(markers[0].rank)
 
   claim markers[0].height <= result <= markers[markers.size - 1].height
+  claim if has_every_rank(markers) { agrees_with(markers, rank, result) }
 
   next = markers.find_where(marker => F64(marker.rank) > rank)
     else return markers[markers.size - 1].height
@@ -134,6 +144,7 @@ pub fn height_at(markers: [Marker], rank: F64) -> F64 {
 
 fn share_of_gap(rank: F64, low: F64, high: F64) -> F64 {
   claim if 0.0 <= low <= rank < high <= 1e19 { 0.0 <= result <= 1.0 }
+  claim if 0.0 <= low < high <= 1e19 and rank == low { result == 0.0 }
 
   (rank - low) / (high - low)
 }
@@ -143,6 +154,8 @@ fn part_way(from: F64, to: F64, share: F64) -> F64 {
   claim if from.is_finite() and to.is_finite() and 0.0 <= share <= 1.0 {
     min(from, to) <= result <= max(from, to)
   }
+
+  claim if from.is_finite() and to.is_finite() and share == 0.0 { result == from }
 
   // Two huge heights of opposite signs can be further apart than a float can say.
   span = to - from

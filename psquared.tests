@@ -1,0 +1,120 @@
+import random
+import sorted
+
+// A tracker of the median and the 99th percentile, which has seven markers.
+fn tracker_of(readings: [F64]) -> Tracker {
+  var tracker = Tracker.new(Layout.new([50.0, 99.0]))
+  for reading in readings { tracker.add(reading) }
+  tracker
+}
+
+fn Tracker.estimate(self, percent: F64) -> F64 { @percentile(percent) else panic("no readings") }
+
+type Shape = uniform | normal | exponential | lognormal
+
+fn draw(shape: Shape, count: Size, seed: Int) -> List<F64> {
+  var rng = random.new(seed)
+  List.filled_by(count, _ => match shape {
+    :uniform => rng.float()
+    :normal => rng.normal()
+    :exponential => -(1.0 - rng.float()).ln()
+    :lognormal => rng.normal().exp()
+  })
+}
+
+test "a tracker with no readings has no answers" {
+  tracker = tracker_of([])
+  expect tracker.count() == 0 and tracker.estimates().is_empty()
+  expect tracker.minimum() is none and tracker.maximum() is none
+  expect tracker.percentile(50.0) is none
+}
+
+test "estimates come in the order that they were named" {
+  var tracker = Tracker.new(Layout.new([75.0, 0.0, 50.0]))
+  for reading in [12.0, 7.0, 31.0] { tracker.add(reading) }
+  expect tracker.estimates().map(it => (it.percent, it.value))
+    == [(75.0, 21.5), (0.0, 7.0), (50.0, 12.0)]
+}
+
+test "a reading that isn't finite is refused, and changes nothing" {
+  readings = draw(:normal, each(0, 3, 50), 1)
+  var tracker = tracker_of(readings)
+  expect tracker.add(each(F64.nan(), F64.infinity(), -F64.infinity())) fails NotFinite { .. }
+  expect tracker.markers == tracker_of(readings).markers
+}
+
+test "a percentile outside 0 to 100 is refused" {
+  expect tracker_of([1.0]).percentile(each(-1.0, 101.0, F64.nan())) fails BadPercentile { .. }
+}
+
+test "every percentile is exact until there are more readings than markers" (
+  first: i8,
+  more: List<i8>,
+) {
+  readings = [F64(first)] + more.map(n => F64(n))
+  expect tracker_of(readings).is_exact() == (readings.size <= 7)
+
+  few = readings.first_items(7)
+  tracker = tracker_of(few)
+  truths = sorted.quantiles(few, List.filled_by(201, n => F64(n) / 200.0)) else panic("no readings")
+  for halves, truth in truths {
+    expect (tracker.estimate(F64(halves) / 2.0) - truth).abs() <= 1e-12
+  }
+}
+
+test "estimates of a steady stream are within a fifth of a percentile" {
+  readings = draw(each(Shape.all), 20_000, each(1..=3))
+  for estimate in tracker_of(readings).estimates() {
+    percent_below = F64(readings.count(reading => reading < estimate.value)) / 200.0
+    expect (percent_below - estimate.percent).abs() <= 0.2
+  }
+}
+
+test "a stream of one value gives that value" {
+  expect tracker_of(List.filled(500, 0.1)).estimates().all(estimate => estimate.value == 0.1)
+}
+
+test "a high percentile is high even before its marker has had time to get there" {
+  expect tracker_of([8.0, 7.0, 6.0, 5.0, 4.0, 3.0, 2.0, 1.0]).estimate(99.0) == 7.93
+}
+
+test "trackers that share a layout don't share readings" {
+  var trackers = List.filled(2, Tracker.new(Layout.new([50.0])))
+  trackers[0].add(4.0)
+  expect trackers.map(tracker => tracker.count()) == [1, 0]
+}
+
+// Floats of every kind, with the awkward ones made common.
+type Reading = whatever(F64) | small(i8) | huge(i8) | tiny(i8)
+
+fn Reading.value(self) -> F64 {
+  match self {
+    :whatever(value) => value
+    :small(n) => F64(n)
+    :huge(n) => F64.max_value() / (F64(n) + F64(1.0).copysign(F64(n)))
+    :tiny(n) => F64.from_bits(1) * F64(n)
+  }
+}
+
+type Tenths = Int where 0 <= it <= 1000
+
+test "whatever the readings, estimates rise from the exact minimum to the exact maximum" (
+  named: List<Tenths>,
+  stream: List<Reading>,
+) {
+  var tracker = Tracker.new(Layout.new(named.first_items(3).map(n => F64(n) / 10.0)))
+  var accepted = List<F64>()
+  for reading in stream + stream.reversed() {
+    tracker.add(reading.value()) catch _ { continue }
+    accepted.push(reading.value())
+  }
+
+  expect tracker.count() == 2 * stream.count(reading => reading.value().is_finite())
+  expect tracker.minimum() == accepted.min() and tracker.percentile(0.0) == accepted.min()
+  expect tracker.maximum() == accepted.max() and tracker.percentile(100.0) == accepted.max()
+  if not accepted.is_empty() {
+    for halves in 0..200 {
+      expect tracker.estimate(F64(halves) / 2.0) <= tracker.estimate(F64(halves + 1) / 2.0)
+    }
+  }
+}
