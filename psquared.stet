@@ -24,6 +24,9 @@ NotFinite is Shown {
 
 pub data Estimate { percent: F64, value: F64 }
 
+// About `count` readings lie from `low` to `high`. Where readings repeat, the two may be equal.
+pub data Bin { low: F64, high: F64, count: Size }
+
 // Follows one stream of readings, in a fixed amount of memory.
 pub type Tracker {
   layout: Layout,
@@ -134,6 +137,29 @@ fn Tracker.value_at(self, percent: F64) -> F64 {
   claim @is_sound(percent, result)
 
   height_at(@markers, ideal_rank(percent, @count()))
+}
+
+// A rough histogram from the minimum to the maximum, with a bin between each two markers. A lone
+// reading gets a bin of its own.
+pub fn Tracker.distribution(self) -> List<Bin> {
+  claim never panics
+  claim result.sum(bin => bin.count) == @readings.size
+  claim every bin in result { bin.low <= bin.high and bin.count > 0 }
+  claim every at in 1..result.size { result[at - 1].high == result[at].low }
+  claim result.first()?.low == @minimum() and result.last()?.high == @maximum()
+
+  if @markers is [only] {
+    return [Bin { low: only.height, high: only.height, count: 1 }]
+  }
+
+  var bins = List<Bin>(), counted = 0
+  for at in 1..@markers.size {
+    top = @markers[at]
+    bins.push(Bin { low: @markers[at - 1].height, high: top.height, count: top.rank - counted })
+    counted = top.rank
+  }
+
+  bins
 }
 
 // The claims above are written in terms of these definitions, which are never compiled.

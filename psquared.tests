@@ -118,3 +118,19 @@ test "whatever the readings, estimates rise from the exact minimum to the exact 
     }
   }
 }
+
+test "the distribution of the first few readings" {
+  expect tracker_of([]).distribution().is_empty()
+  expect tracker_of([4.0]).distribution() == [Bin { low: 4.0, high: 4.0, count: 1 }]
+  expect tracker_of([4.0, 9.0, 1.0]).distribution()
+    == [Bin { low: 1.0, high: 4.0, count: 2 }, Bin { low: 4.0, high: 9.0, count: 1 }]
+}
+
+test "each bin of a steady stream is right to within half a percent of all the readings" {
+  readings = draw(each(Shape.all), 20_000, 1)
+  bins = tracker_of(readings).distribution()
+  expect bins.size == 6
+  for bin in bins {
+    expect (readings.count(reading => bin.low <= reading <= bin.high) - bin.count).abs() <= 100
+  }
+}
