@@ -1,7 +1,9 @@
 // The P-squared method (Jain and Chlamtac, 1985), on a row of markers.
 
+import ./lag { Lag }
+
 // Says that the `rank`th smallest reading, counting from 1, is about `height`.
-pub data Marker { height: F64, rank: Size }
+pub data Marker { height: F64, rank: Size, lag: Lag = Lag.new() }
 
 // Heights are finite and never fall, and ranks always rise.
 pub spec fn in_order(markers: [Marker]) -> Bool {
@@ -43,6 +45,20 @@ pub fn insert(edit markers: List<Marker>, reading: F64) {
   place = markers.find_where(marker => marker.height > reading) else markers.size
   markers.insert(place, Marker { height: reading, rank: place + 1 })
   for at in place + 1..markers.size { markers[at].rank = at + 1 }
+}
+
+// Notes which side of each inner marker a reading landed on. The ends are exact, so they can't lag.
+pub fn watch_for_lag(edit markers: [Marker], percents: [F64], reading: F64, tolerance: F64) {
+  proved require percents.size == markers.size
+
+  claim every at, before in old markers {
+    identical(markers[at], Marker { ..before, lag: markers[at].lag })
+  }
+
+  for at in 1..markers.size - 1 {
+    edit marker = markers[at]
+    marker.lag = marker.lag.after(percents[at], reading - marker.height, tolerance)
+  }
 }
 
 // Takes in a later reading without keeping it. Each marker above it goes up a rank, and the ends
@@ -102,6 +118,7 @@ fn shifted(marker: Marker, toward: Marker, away_from: Marker) -> Marker {
   curved = curved_height(marker, toward, away_from)
   fits = min(toward.height, away_from.height) < curved < max(toward.height, away_from.height)
   Marker {
+    ..marker,
     height: if fits { curved } else { straight_height(marker, toward) },
     rank: if toward.rank > marker.rank { marker.rank + 1 } else { marker.rank - 1 },
   }

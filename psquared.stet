@@ -7,10 +7,11 @@
 
 pub module
 
+import ./lag
 import ./layout
 import ./markers {
   Marker, adjust, agrees_with, count_in, has_every_rank, height_at, heights, ideal_rank, in_order,
-  insert,
+  insert, watch_for_lag,
 }
 
 pub type Layout = layout.Layout
@@ -27,10 +28,24 @@ pub data Estimate { percent: F64, value: F64 }
 // About `count` readings lie from `low` to `high`. Where readings repeat, the two may be equal.
 pub data Bin { low: F64, high: F64, count: Size }
 
+// The percentiles of the markers that keep lagging behind the recent readings. Those can be any of
+// the layout's inner markers, and not just the named ones.
+pub data DriftWarning { too_low: List<F64>, too_high: List<F64> }
+
+DriftWarning is Shown {
+  fn text(self) -> Text {
+    lags = @too_low.map(percent => "p{percent} is too low")
+      + @too_high.map(percent => "p{percent} is too high")
+    "markers lag behind recent readings: {lags.join(", ")}"
+  }
+}
+
 // Follows one stream of readings, in a fixed amount of memory.
 pub type Tracker {
   layout: Layout,
   markers: List<Marker> = [],
+  // How far from a marker a reading has to land to count as evidence that it lags.
+  tolerance: F64 = 0.0,
   // Every reading so far. It's there for the claims to speak of, and is never stored.
   readings: ProofOnly<List<F64>> = proof_only([]),
 }
@@ -68,8 +83,12 @@ pub fn Tracker.add(edit self, reading: F64) fails NotFinite {
     @markers.reserve(unused)
     insert(edit @markers, reading)
   } else {
+    percents = @layout.marker_percents()
+    middle = @markers[layout.middle_marker(@layout)].height
+    @tolerance = lag.next_tolerance(@tolerance, reading, middle, @count() - @markers.size + 1)
+    watch_for_lag(edit @markers, percents, reading, @tolerance)
     count_in(edit @markers, reading)
-    adjust(edit @markers, @layout.marker_percents())
+    adjust(edit @markers, percents)
   }
 
   @readings = proof_only(@readings + [reading])
@@ -160,6 +179,23 @@ pub fn Tracker.distribution(self) -> List<Bin> {
   }
 
   bins
+}
+
+// Warns while readings keep landing on one side of a marker at more than twice the odds that its
+// percentile allows. The estimates cover the whole stream, so they no longer describe what's coming
+// in. Start a new tracker if that's what you need.
+pub fn Tracker.warning(self) -> DriftWarning? {
+  claim never panics
+
+  percents = @layout.marker_percents()
+  var too_low = List<F64>(), too_high = List<F64>()
+  for at, marker in @markers {
+    if marker.lag.is_too_low() { too_low.push(percents[at]) }
+    if marker.lag.is_too_high() { too_high.push(percents[at]) }
+  }
+
+  if too_low.is_empty() and too_high.is_empty() { return none }
+  DriftWarning { too_low, too_high }
 }
 
 // The claims above are written in terms of these definitions, which are never compiled.

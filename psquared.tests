@@ -134,3 +134,62 @@ test "each bin of a steady stream is right to within half a percent of all the r
     expect (readings.count(reading => bin.low <= reading <= bin.high) - bin.count).abs() <= 100
   }
 }
+
+// How many readings it took to set off a warning, if they ever did.
+fn first_warning(readings: [F64]) -> Size? {
+  var tracker = tracker_of([])
+  for reading in readings {
+    tracker.add(reading)
+    if tracker.warning() is not none { return tracker.count() }
+  }
+
+  none
+}
+
+test "a steady stream never warns" {
+  expect first_warning(draw(each(Shape.all), 10_000, each(1..=3))) is none
+}
+
+test "a steady stream never warns just because its readings repeat" {
+  waits = draw(:exponential, 10_000, each(1..=3))
+  expect first_warning(waits.map(_ => 5.0)) is none
+  expect first_warning(waits.map(wait => (3.0 * wait).floor())) is none
+  expect first_warning(waits.map(wait => if wait < 1.0 { 0.0 } else { 1.0 })) is none
+  expect first_warning(waits.map(wait => max(wait - 1.2, 0.0))) is none
+  expect first_warning(waits.map(wait => min(wait, 3.0))) is none
+}
+
+test "a rising stream leaves markers too low, and a falling one leaves them too high" {
+  // The top two markers stay within the tolerance of a rising stream's newest reading.
+  rising = List.filled_by(5000, n => F64(n))
+  expect tracker_of(rising).warning() == DriftWarning { too_low: [25.0, 50.0, 74.5], too_high: [] }
+  expect tracker_of(rising.reversed()).warning()
+    == DriftWarning { too_low: [], too_high: [25.0, 50.0, 74.5, 99.0, 99.5] }
+}
+
+test "a shift of one standard deviation warns within 200 readings" {
+  shift = each(1.0, -1.0)
+  readings = draw(:normal, 5000, 1) + draw(:normal, 200, 2).map(reading => reading + shift)
+  expect first_warning(readings) is some(count) and count > 5000
+}
+
+test "a tail that grows warns about the high markers alone" {
+  var readings = draw(:exponential, 22_000, 1)
+  for at in 20_000..22_000 by 25 { readings[at] += 20.0 }
+  expect tracker_of(readings).warning() == DriftWarning { too_low: [99.0, 99.5], too_high: [] }
+}
+
+test "after a burst, the warning lasts until the last marker has come back" {
+  burst = draw(:uniform, 20_000, 1) + List.filled(60, 2.0)
+  expect tracker_of(burst).warning()?.too_low == [50.0, 74.5, 99.0, 99.5]
+
+  recovering = tracker_of(burst + draw(:uniform, 5000, 2))
+  expect recovering.estimate(99.5) > 1.1
+  expect recovering.warning() == DriftWarning { too_low: [], too_high: [99.5] }
+
+  recovered = tracker_of(burst + draw(:uniform, 20_000, 2))
+  expect recovered.estimate(99.5) < 1.01 and recovered.warning() is none
+}
+
+expect "{DriftWarning { too_low: [99.0], too_high: [25.0] }}"
+  == "markers lag behind recent readings: p99 is too low, p25 is too high"

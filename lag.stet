@@ -1,0 +1,50 @@
+// Notices a marker whose height has fallen behind the stream.
+//
+// Ranks can't show that, since a marker keeps up with its ideal rank whatever the readings do. So
+// this looks at which side of the marker the readings land on, by a cumulative sum (CUSUM) test.
+
+// The evidence that sets off a warning. A marker at the right height has this much by chance about
+// once in ten million looks.
+const enough_evidence = 20.0
+
+// Without a ceiling, a warning would outlast a long drift by about as long again.
+const most_evidence = 2.0 * enough_evidence
+
+// The tolerance, as a share of the readings' mean distance from the middle marker.
+const tolerance_share = 0.05
+
+// The evidence so far that a marker is too low, and that it's too high.
+pub type Lag { too_low: F64, too_high: F64 }
+
+pub fn Lag.new() -> Lag { Lag { too_low: 0.0, too_high: 0.0 } }
+
+// Weighs a reading that landed `offset` above the marker for `percent`. One that's within
+// `tolerance` of the marker is on neither side.
+pub fn Lag.after(self, percent: F64, offset: F64, tolerance: F64) -> Lag {
+  share_below = percent / 100.0
+  Lag {
+    too_low: weigh(@too_low, offset > tolerance, 1.0 - share_below),
+    too_high: weigh(@too_high, offset < -tolerance, share_below),
+  }
+}
+
+pub fn Lag.is_too_low(self) -> Bool { @too_low >= enough_evidence }
+
+pub fn Lag.is_too_high(self) -> Bool { @too_high >= enough_evidence }
+
+// Updates the evidence that one side of a marker gets more than its fair share of the readings. The
+// two weights cancel out when the odds of landing there are twice what's fair, so the evidence
+// builds up only while they're worse than that.
+fn weigh(evidence: F64, landed_there: Bool, fair_share: F64) -> F64 {
+  weight = if landed_there { 1.0 - fair_share } else { -2.0 * fair_share }
+  (evidence + weight).clamp(0.0, most_evidence)
+}
+
+// Updates the tolerance with the `count`th reading that it has seen. Where readings repeat, as
+// whole numbers do, a marker closes in on a value without ever reaching it. With no tolerance,
+// every reading of that value would count against the marker, and a steady stream would warn.
+pub fn next_tolerance(tolerance: F64, reading: F64, middle: F64, count: Int) -> F64 {
+  // Each is scaled first, since their plain difference could overflow.
+  distance = (reading * tolerance_share - middle * tolerance_share).abs()
+  tolerance + (distance - tolerance) / F64(count)
+}
