@@ -1,7 +1,7 @@
 # Notes
 
 ## Open questions about the spec
-- **What does it mean for a marker to lag?** P-squared keeps each marker within a rank or two of its ideal rank however far a stream drifts, so lag in rank says nothing. It's the height that falls behind. So here a marker lags when readings keep landing on one side of it far more often than its percentile allows.
+- **What does it mean for a marker to lag?** P-squared keeps each marker within a rank or two of its ideal rank however far a stream drifts, so lag in rank says nothing. It's the height that falls behind. So here a marker lags when readings keep landing on one side of it far more often than its rank allows.
 - **Which percentile is the "exact" one?** There are several definitions. This package takes the one that P-squared's ideal ranks come from, which is also NumPy's default: percentile p of n readings is at rank 1 + (n - 1) p / 100, on a straight line between the readings on either side.
 
 ## Rules that always hold

@@ -18,10 +18,9 @@ pub type Lag { too_low: F64, too_high: F64 }
 
 pub fn Lag.new() -> Lag { Lag { too_low: 0.0, too_high: 0.0 } }
 
-// Weighs a reading that landed `offset` above the marker for `percent`. One that's within
-// `tolerance` of the marker is on neither side.
-pub fn Lag.after(self, percent: F64, offset: F64, tolerance: F64) -> Lag {
-  share_below = percent / 100.0
+// Weighs a reading that landed `offset` above a marker, which should have `share_below` of the
+// readings under it. One that's within `tolerance` of the marker is on neither side.
+pub fn Lag.after(self, share_below: F64, offset: F64, tolerance: F64) -> Lag {
   Lag {
     too_low: weigh(@too_low, offset > tolerance, 1.0 - share_below),
     too_high: weigh(@too_high, offset < -tolerance, share_below),

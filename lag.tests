@@ -2,7 +2,7 @@
 fn Lag.after_rounds(self, rounds: Size, offsets: [F64]) -> Lag {
   var lag = self
   for _ in 0..rounds {
-    for offset in offsets { lag = lag.after(50.0, offset, 0.1) }
+    for offset in offsets { lag = lag.after(0.5, offset, 0.1) }
   }
 
   lag

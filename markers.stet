@@ -48,16 +48,18 @@ pub fn insert(edit markers: List<Marker>, reading: F64) {
 }
 
 // Notes which side of each inner marker a reading landed on. The ends are exact, so they can't lag.
-pub fn watch_for_lag(edit markers: [Marker], percents: [F64], reading: F64, tolerance: F64) {
-  proved require percents.size == markers.size
-
+pub fn watch_for_lag(edit markers: [Marker], count: Size, reading: F64, tolerance: F64) {
   claim every at, before in old markers {
     identical(markers[at], Marker { ..before, lag: markers[at].lag })
   }
 
+  // A marker is judged by the rank that it has, and not by its percentile. One that's far out in a
+  // tail has no room to reach its ideal rank for thousands of readings, and that isn't drift.
+  share_per_rank = 1.0 / F64(count + 1)
   for at in 1..markers.size - 1 {
     edit marker = markers[at]
-    marker.lag = marker.lag.after(percents[at], reading - marker.height, tolerance)
+    share_below = F64(marker.rank) * share_per_rank
+    marker.lag = marker.lag.after(share_below, reading - marker.height, tolerance)
   }
 }
 

@@ -83,12 +83,12 @@ pub fn Tracker.add(edit self, reading: F64) fails NotFinite {
     @markers.reserve(unused)
     insert(edit @markers, reading)
   } else {
-    percents = @layout.marker_percents()
+    count = @count()
     middle = @markers[layout.middle_marker(@layout)].height
-    @tolerance = lag.next_tolerance(@tolerance, reading, middle, @count() - @markers.size + 1)
-    watch_for_lag(edit @markers, percents, reading, @tolerance)
+    @tolerance = lag.next_tolerance(@tolerance, reading, middle, count - @markers.size + 1)
+    watch_for_lag(edit @markers, count, reading, @tolerance)
     count_in(edit @markers, reading)
-    adjust(edit @markers, percents)
+    adjust(edit @markers, @layout.marker_percents())
   }
 
   @readings = proof_only(@readings + [reading])
@@ -182,7 +182,7 @@ pub fn Tracker.distribution(self) -> List<Bin> {
 }
 
 // Warns while readings keep landing on one side of a marker at more than twice the odds that its
-// percentile allows. The estimates cover the whole stream, so they no longer describe what's coming
+// rank allows. The estimates cover the whole stream, so they no longer describe what's coming
 // in. Start a new tracker if that's what you need.
 pub fn Tracker.warning(self) -> DriftWarning? {
   claim never panics

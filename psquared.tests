@@ -159,6 +159,15 @@ test "a steady stream never warns just because its readings repeat" {
   expect first_warning(waits.map(wait => min(wait, 3.0))) is none
 }
 
+test "markers that crowd into a tail don't warn while they wait for room there" {
+  named: List<F64> = each([90.0, 95.0, 99.0, 99.9, 99.99], [0.01, 0.1, 1.0, 5.0, 10.0])
+  var tracker = Tracker.new(Layout.new(named))
+  for reading in draw(:normal, 10_000, each(1..=3)) {
+    tracker.add(reading)
+    expect tracker.warning() is none
+  }
+}
+
 test "a rising stream leaves markers too low, and a falling one leaves them too high" {
   // The top two markers stay within the tolerance of a rising stream's newest reading.
   rising = List.filled_by(5000, n => F64(n))
