@@ -3,8 +3,8 @@
 // Ranks can't show that, since a marker keeps up with its ideal rank whatever the readings do. So
 // this looks at which side of the marker the readings land on, by a cumulative sum (CUSUM) test.
 
-// The evidence that sets off a warning. A marker at the right height has this much by chance about
-// once in ten million looks.
+// The evidence that sets off a warning. It has to be so rare by chance that a million steady
+// streams seldom have a warning among them.
 const enough_evidence = 20.0
 
 // Without a ceiling, a warning would outlast a long drift by about as long again.
