@@ -56,11 +56,10 @@ These hold for every stream of floats, rounding and overflow included.
 - The distribution's bins run from the minimum to the maximum with no gaps, and their counts add up to the count.
 - A tracker never has more markers than its layout.
 - Only a reading that isn't finite is refused, and it changes nothing.
+- No index or sum goes out of range, apart from the count of readings. That's checked at run time, and can reach 2^56.
 
 ## What's only tested
 - Where the layout puts its markers.
 - When markers step, and the formulas for the curve and the line. They're compared with the paper's worked example and with a plain version of its method.
 - That a higher percentile never gets a lower estimate.
 - Accuracy, the warning, and the memory that a million trackers take.
-
-Indexes and counts that the compiler can't prove to be in range are checked at run time.

@@ -36,6 +36,8 @@ pub fn Layout.new(percents: [F64]) -> Layout fails BadPercentile {
 }
 
 fn mark_up_to(edit marked: List<F64>, percent: F64) {
+  proved require marked.size > 0
+
   halfway = (marked[marked.size - 1] + percent) / 2.0
   marked.push(halfway)
   marked.push(percent)

@@ -111,6 +111,8 @@ pub fn adjust(edit markers: [Marker], percents: [F64]) {
 
 // Where a marker stands after one step toward a neighbor.
 fn shifted(marker: Marker, toward: Marker, away_from: Marker) -> Marker {
+  proved require toward.rank != marker.rank
+
   spec curve = curved_height(marker, toward, away_from)
   spec stays_inside =
     toward.height < curve < away_from.height or away_from.height < curve < toward.height

@@ -7,6 +7,8 @@
 
 pub module
 
+must only panic explicitly
+
 import ./lag
 import ./layout
 import ./markers {
