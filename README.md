@@ -52,7 +52,7 @@ These hold for every stream of floats, rounding and overflow included.
 - A marker's step takes the curve's height if that lies strictly between its neighbors, and otherwise the straight line's.
 - The count, the minimum and the maximum are exact.
 - Until there are more readings than markers, the markers are those readings, sorted. A percentile is then the reading at its rank, or lies between the two on either side. Just where it lies between them is only tested.
-- Every estimate lies between the minimum and the maximum.
+- Every estimate lies between the minimum and the maximum, and a higher percentile never gets a lower one. `estimates()` gives the same values as `percentile()`.
 - The distribution's bins run from the minimum to the maximum with no gaps, and their counts add up to the count.
 - A tracker never has more markers than its layout.
 - Only a reading that isn't finite is refused, and it changes nothing.
@@ -61,5 +61,4 @@ These hold for every stream of floats, rounding and overflow included.
 ## What's only tested
 - Where the layout puts its markers.
 - When markers step, and the formulas for the curve and the line. They're compared with the paper's worked example and with a plain version of its method.
-- That a higher percentile never gets a lower estimate.
 - Accuracy, the warning, and the memory that a million trackers take.

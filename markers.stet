@@ -1,5 +1,7 @@
 // The P-squared method (Jain and Chlamtac, 1985), on a row of markers.
 
+part proofs/markers
+
 import ./lag { Lag }
 
 // Says that the `rank`th smallest reading, counting from 1, is about `height`.

@@ -12,8 +12,8 @@ must only panic explicitly
 import ./lag
 import ./layout
 import ./markers {
-  Marker, adjust, agrees_with, count_in, has_every_rank, height_at, heights, ideal_rank, in_order,
-  insert, watch_for_lag,
+  Marker, adjust, agrees_with, count_in, has_every_rank, height_at, height_rises_with_rank, heights,
+  ideal_rank, in_order, insert, watch_for_lag,
 }
 
 pub type Layout = layout.Layout
@@ -139,6 +139,20 @@ pub fn Tracker.percentile(self, percent: F64) -> F64? fails BadPercentile {
   if @markers.is_empty() { none } else { @value_at(percent) }
 }
 
+// A higher percentile never gets a lower estimate.
+pub proof fn estimates_rise(tracker: Tracker, lower: F64, higher: F64) {
+  require 0.0 <= lower <= higher <= 100.0
+
+  claim if tracker.percentile(lower) is some(low) and tracker.percentile(higher) is some(high) {
+    low <= high
+  }
+
+  count = tracker.count()
+  if count > 0 {
+    height_rises_with_rank(tracker.markers, ideal_rank(lower, count), ideal_rank(higher, count))
+  }
+}
+
 // Estimates each percentile that the layout named, in the order that they were named. The list is
 // empty if there haven't been any readings.
 pub fn Tracker.estimates(self) -> List<Estimate> {
@@ -147,6 +161,8 @@ pub fn Tracker.estimates(self) -> List<Estimate> {
   claim every at, estimate in result {
     estimate.percent == named[at] and @is_sound(named[at], estimate.value)
   }
+
+  claim every at, estimate in result { @percentile(named[at]) == estimate.value }
 
   if @markers.is_empty() { return [] }
   @layout.named_percents().map(percent => Estimate { percent, value: @value_at(percent) })
