@@ -51,7 +51,7 @@ These hold for every stream of floats, rounding and overflow included.
 - Markers never fall out of order, and their heights stay finite.
 - A marker's step takes the curve's height if that lies strictly between its neighbors, and otherwise the straight line's.
 - The count, the minimum and the maximum are exact.
-- Until there are more readings than markers, the markers are those readings, sorted. A percentile is then the reading at its rank, or lies between the two on either side. Just where it lies between them is only tested.
+- Until there are more readings than markers, the markers are those readings, sorted. A percentile is then the reading at its rank, or lies on the straight line between the two on either side. The rank is worked out in floats. For readings up to 1e50 in size, rounding leaves the value off that line by at most 1e-14 of the two readings' sizes added together, plus 1e-30.
 - Every estimate lies between the minimum and the maximum, and a higher percentile never gets a lower one. `estimates()` gives the same values as `percentile()`.
 - The distribution's bins run from the minimum to the maximum with no gaps, and their counts add up to the count.
 - A tracker never has more markers than its layout.

@@ -32,6 +32,27 @@ pub spec fn agrees_with(markers: [Marker], rank: F64, height: F64) -> Bool {
   }
 }
 
+// Where no rank is skipped, a rank such as 2.25 has the height that's a quarter of the way from the
+// second marker to the third.
+pub spec fn is_interpolated(markers: [Marker], rank: F64, height: F64) -> Bool {
+  every whole in 1..markers.size {
+    if F64(whole) <= rank < F64(whole + 1) {
+      height == interpolated(markers[whole - 1].height, markers[whole].height, rank - F64(whole))
+    }
+  }
+}
+
+// The usual formula, kept from rounding past its end. Where that would overflow, a weighted mean.
+spec fn interpolated(from: F64, to: F64, share: F64) -> F64 {
+  height = if (to - from).is_finite() {
+    from + (to - from) * share
+  } else {
+    from * (1.0 - share) + to * share
+  }
+
+  max(min(from, to), min(height, max(from, to)))
+}
+
 // The rank at which a percentile lies among `count` readings. The division comes last, so that a
 // whole percentile that lies on a whole rank gets exactly that rank.
 pub fn ideal_rank(percent: F64, count: Size) -> F64 { 1.0 + F64(count - 1) * percent / 100.0 }
@@ -156,12 +177,19 @@ pub fn height_at(markers: [Marker], rank: F64) -> F64 {
 
   claim markers[0].height <= result <= markers[markers.size - 1].height
   claim if has_every_rank(markers) { agrees_with(markers, rank, result) }
+  claim if has_every_rank(markers) { is_interpolated(markers, rank, result) }
 
   next = markers.find_where(marker => F64(marker.rank) > rank)
     else return markers[markers.size - 1].height
 
   below = markers[next - 1]
   above = markers[next]
+  prove if has_every_rank(markers) {
+    share_of_gap(rank, F64(below.rank), F64(above.rank)) == rank - F64(next)
+  } by {
+    share_of_one_rank(rank, next)
+  }
+
   part_way(below.height, above.height, share_of_gap(rank, F64(below.rank), F64(above.rank)))
 }
 

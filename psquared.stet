@@ -13,7 +13,7 @@ import ./lag
 import ./layout
 import ./markers {
   Marker, adjust, agrees_with, count_in, has_every_rank, height_at, height_rises_with_rank, heights,
-  ideal_rank, in_order, insert, watch_for_lag,
+  ideal_rank, in_order, insert, is_interpolated, watch_for_lag,
 }
 
 pub type Layout = layout.Layout
@@ -219,12 +219,14 @@ pub fn Tracker.warning(self) -> DriftWarning? {
 // The claims above are written in terms of these definitions, which are never compiled.
 
 // An estimate lies between the minimum and the maximum. While the markers are the sorted readings,
-// it's the reading at its rank, or lies between the two on either side.
+// it's the reading at its rank, or is interpolated between the two on either side.
 spec fn Tracker.is_sound(self, percent: F64, value: F64) -> Bool {
   rank = 1.0 + F64(@readings.size - 1) * percent / 100.0
   @markers.size > 0
     and @markers[0].height <= value <= @markers[@markers.size - 1].height
-    and if @readings.size <= @layout.marker_count() { agrees_with(@markers, rank, value) }
+    and if @readings.size <= @layout.marker_count() {
+      agrees_with(@markers, rank, value) and is_interpolated(@markers, rank, value)
+    }
 }
 
 spec fn has_exact_ends(markers: [Marker], readings: [F64]) -> Bool {

@@ -98,11 +98,54 @@ fn Reading.value(self) -> F64 {
 
 type Tenths = Int where 0 <= it <= 1000
 
+fn layout_of(named: [Tenths]) -> Layout { Layout.new(named.map(n => F64(n) / 10.0)) }
+
+fn finite_values(stream: [Reading]) -> List<F64> {
+  stream.map(reading => reading.value()).filter(value => value.is_finite())
+}
+
+// Checks every eighth of a percentile. Its rank is worked out in integers, which don't round.
+fn expect_exact(tracker: Tracker, readings: [F64]) {
+  rising = readings.sorted()
+  for eighths in 0..=800 {
+    estimate = tracker.estimate(F64(eighths) / 8.0)
+    position = (rising.size - 1) * eighths
+    low = rising[position / 800]
+    if position % 800 == 0 {
+      expect estimate == low
+    } else {
+      high = rising[position / 800 + 1]
+      share = F64(position % 800) / 800.0
+      rounding = 1e-14 * max(low.abs(), high.abs()) + F64.from_bits(1)
+      expect (estimate - ((1.0 - share) * low + share * high)).abs() <= rounding
+    }
+  }
+}
+
+test "in any layout, the first 2n + 3 floats of any size have exact percentiles" (
+  tenths: List<Tenths>,
+  stream: List<Reading>,
+) {
+  named = tenths.first_items(6)
+  room = 2 * Set.of(named.filter(n => 0 < n < 1000)).size + 3
+  readings = finite_values(stream) + draw(:lognormal, room, stream.size)
+
+  var tracker = Tracker.new(layout_of(named))
+  for count in 1..=room {
+    tracker.add(readings[count - 1])
+    expect tracker.is_exact()
+    expect_exact(tracker, readings[..count])
+  }
+
+  tracker.add(0.0)
+  expect not tracker.is_exact()
+}
+
 test "whatever the readings, estimates rise from the exact minimum to the exact maximum" (
   named: List<Tenths>,
   stream: List<Reading>,
 ) {
-  var tracker = Tracker.new(Layout.new(named.first_items(3).map(n => F64(n) / 10.0)))
+  var tracker = Tracker.new(layout_of(named.first_items(3)))
   var accepted = List<F64>()
   for reading in stream + stream.reversed() {
     tracker.add(reading.value()) catch _ { continue }

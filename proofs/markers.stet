@@ -47,3 +47,33 @@ proof fn part_way_rises_with_share(from: F64, to: F64, less: F64, more: F64) {
     prove from * (1.0 - more) + to * less <= from * (1.0 - more) + to * more
   }
 }
+
+proof fn share_of_one_rank(rank: F64, whole: Size) {
+  require whole <= 1 << 48, F64(whole) <= rank < F64(whole + 1)
+
+  claim share_of_gap(rank, F64(whole), F64(whole + 1)) == rank - F64(whole)
+
+  prove F64(whole + 1) - F64(whole) == 1.0
+  prove identical(F64(whole + 1) - F64(whole), 1.0)
+  prove (rank - F64(whole)) / 1.0 == rank - F64(whole)
+}
+
+// `interpolated` rounds just as the code does, so this holds it to the definition of a line.
+pub proof fn interpolation_is_accurate(low: F64, high: F64, share: F64) {
+  require -1e50 <= low <= high <= 1e50, 0.0 <= share <= 1.0
+
+  spec mean = (1.0 - share) * low + share * high
+  spec rounding = 1e-14 * (low.abs() + high.abs()) + 1e-30
+  claim (interpolated(low, high, share) - mean).abs() <= rounding
+
+  height = low + (high - low) * share
+  prove (high - low).is_finite()
+  prove low <= height
+  prove (height - mean).abs() <= rounding
+  if height > high {
+    prove interpolated(low, high, share) == high
+    prove (high - mean).abs() <= rounding
+  } else {
+    prove interpolated(low, high, share) == height
+  }
+}
