@@ -49,7 +49,7 @@ Of 1,000 steady streams of 10,000 readings, up to 2 warned at some point, and up
 ## What's proved
 These hold for every stream of floats, rounding and overflow included.
 - Markers never fall out of order, and their heights stay finite.
-- A marker's step takes the curve's height if that lies strictly between its neighbors, and otherwise the straight line's.
+- After the start, `add` moves an inner marker in just two ways. It goes up a rank if the reading is below it. Then it steps one rank toward its ideal rank, if it's a whole rank or more away and the next rank is free. That step takes the curve's height if that lies strictly between its neighbors, and otherwise the straight line's.
 - The count, the minimum and the maximum are exact.
 - Until there are more readings than markers, the markers are those readings, sorted. A percentile is then the reading at its rank, or lies on the straight line between the two on either side. The rank is worked out in floats. For readings up to 1e50 in size, rounding leaves the value off that line by at most 1e-14 of the two readings' sizes added together, plus 1e-30.
 - Every estimate lies between the minimum and the maximum, and a higher percentile never gets a lower one. `estimates()` gives the same values as `percentile()`.
@@ -60,5 +60,5 @@ These hold for every stream of floats, rounding and overflow included.
 
 ## What's only tested
 - Where the layout puts its markers.
-- When markers step, and the formulas for the curve and the line. They're compared with the paper's worked example and with a plain version of its method.
+- That the curve's formula is the paper's. It's compared with the paper's worked example and with a plain version of its method.
 - Accuracy, the warning, and the memory that a million trackers take.

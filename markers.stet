@@ -1,6 +1,6 @@
 // The P-squared method (Jain and Chlamtac, 1985), on a row of markers.
 
-part proofs/markers
+part moves, proofs/markers
 
 import ./lag { Lag }
 
@@ -22,6 +22,10 @@ pub spec fn has_every_rank(markers: [Marker]) -> Bool {
 }
 
 pub spec fn heights(markers: [Marker]) -> [F64] { markers.map(marker => marker.height) }
+
+pub spec fn rank_of_percentile(percent: F64, count: Int) -> F64 {
+  1.0 + F64(count - 1) * percent / 100.0
+}
 
 // A height is on the same side of each marker as its rank is. So it's the height of the marker at
 // that rank, or else lies between the two on either side.
@@ -97,6 +101,9 @@ pub fn count_in(edit markers: [Marker], reading: F64) {
   claim markers[last].rank == (old markers)[last].rank + 1
   claim markers[0].height == min((old markers)[0].height, reading)
   claim markers[last].height == max((old markers)[last].height, reading)
+  claim every at, marker in markers {
+    identical(position(marker), counted(old markers, at, reading))
+  }
 
   top = markers.size - 1
   if reading < markers[0].height { markers[0].height = reading }
@@ -114,11 +121,14 @@ pub fn adjust(edit markers: [Marker], percents: [F64]) {
   spec last = markers.size - 1
   claim in_order(markers)
   claim identical(markers[0], (old markers)[0]) and identical(markers[last], (old markers)[last])
+  claim every at in 1..last { was_adjusted(old markers, markers, percents, at) }
 
   top = markers.size - 1
   count = markers[top].rank
   for at in 1..top {
     invariant in_order(markers)
+    invariant every later in at..markers.size { identical(markers[later], (old markers)[later]) }
+    invariant every done in 1..at { was_adjusted(old markers, markers, percents, done) }
 
     below = markers[at - 1]
     marker = markers[at]
@@ -140,6 +150,9 @@ fn shifted(marker: Marker, toward: Marker, away_from: Marker) -> Marker {
   spec stays_inside =
     toward.height < curve < away_from.height or away_from.height < curve < toward.height
   claim identical(result.height, if stays_inside { curve } else { straight_height(marker, toward) })
+  claim if marker.height.is_finite() and toward.height.is_finite() {
+    result.height == step_height(position(marker), position(toward), position(away_from))
+  }
 
   // A curve that overflowed fails this test too.
   curved = curved_height(marker, toward, away_from)

@@ -13,7 +13,7 @@ import ./lag
 import ./layout
 import ./markers {
   Marker, adjust, agrees_with, count_in, has_every_rank, height_at, height_rises_with_rank, heights,
-  ideal_rank, in_order, insert, is_interpolated, watch_for_lag,
+  ideal_rank, in_order, insert, is_interpolated, moved_by_method, rank_of_percentile, watch_for_lag,
 }
 
 pub type Layout = layout.Layout
@@ -76,6 +76,9 @@ pub fn Tracker.add(edit self, reading: F64) fails NotFinite {
   }
 
   claim identical(@layout, old @layout)
+  claim if succeeds and @readings.size > @layout.marker_count() {
+    moved_by_method(old @markers, @markers, reading, @layout.marker_percents())
+  }
 
   if not reading.is_finite() { fail NotFinite { reading } }
 
@@ -221,7 +224,7 @@ pub fn Tracker.warning(self) -> DriftWarning? {
 // An estimate lies between the minimum and the maximum. While the markers are the sorted readings,
 // it's the reading at its rank, or is interpolated between the two on either side.
 spec fn Tracker.is_sound(self, percent: F64, value: F64) -> Bool {
-  rank = 1.0 + F64(@readings.size - 1) * percent / 100.0
+  rank = rank_of_percentile(percent, @readings.size)
   @markers.size > 0
     and @markers[0].height <= value <= @markers[@markers.size - 1].height
     and if @readings.size <= @layout.marker_count() {
