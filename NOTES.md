@@ -16,7 +16,8 @@
 ## Other rules
 - An estimate is read at its percentile's ideal rank, on the straight line between the markers on either side. The paper returns the marker's own height, which is far too low for a high percentile of a short stream. Once a marker has caught up with its ideal rank, the two differ by less than one rank's worth.
 - Percentiles may be named in any order. A repeat, 0 and 100 cost no marker, and a layout that names none still tracks the middle.
-- A curve that would land exactly on a neighbor is replaced too.
+- A curve that would land exactly on a neighbor is replaced too. That goes by its height after rounding.
+- A reading that ties with an inner marker counts as above it, as in the paper.
 - A bin counts the reading at its upper edge, and the first bin counts the minimum as well.
 - A reading is no evidence of lag if it's close to the marker: within a twentieth of the readings' mean distance from the middle marker. That keeps streams of whole numbers from warning, and it hides a drift that's smaller than that.
 - A warning ends by itself once the markers fit the readings again. The further out in a tail a marker is, the longer that takes.

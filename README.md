@@ -60,5 +60,5 @@ These hold for every stream of floats, rounding and overflow included.
 
 ## What's only tested
 - Where the layout puts its markers.
-- That the curve's formula is the paper's. It's compared with the paper's worked example and with a plain version of its method.
+- That the curve's formula is the paper's. It's compared with the paper's worked example, and `add` is compared with a plain version of its method, on many layouts and with readings that tie with markers.
 - Accuracy, the warning, and the memory that a million trackers take.

@@ -1,4 +1,5 @@
 import random
+import ./textbook { Textbook }
 
 fn started_with(readings: [F64]) -> List<Marker> {
   var markers = List<Marker>()
@@ -47,6 +48,14 @@ test "a curve that would cross a neighbor is replaced by a straight line" {
   expect down == Marker { height: -0.5, rank: 2 }
 }
 
+test "a curve that would land exactly on a neighbor is replaced too" {
+  below = Marker { height: -5.0, rank: 1 }
+  marker = Marker { height: 0.0, rank: 3 }
+  above = Marker { height: 1.0, rank: 5 }
+  expect curved_height(marker, above, below) == 1.0
+  expect shifted(marker, above, below) == Marker { height: 0.5, rank: 4 }
+}
+
 test "a marker waits while its neighbor holds the next rank" {
   var markers = started_with([1.0, 2.0, 3.0, 4.0, 5.0])
   count_in(edit markers, 6.0)
@@ -68,47 +77,24 @@ test "the worked example in Jain and Chlamtac's paper" {
   expect markers.map(marker => marker.height.round_to(2)) == [0.02, 0.49, 4.44, 17.2, 38.62]
 }
 
-// The method as the paper gives it. It shares no code with markers.stet, which it's there to check.
-type Textbook { q: List<F64>, n: List<F64> }
-
-fn Textbook.add(edit self, x: F64, percents: [F64]) {
-  last = @q.size - 1
-  @q[0] = min(@q[0], x)
-  @q[last] = max(@q[last], x)
-  var cell = 0
-  while cell < last - 1 and @q[cell + 1] <= x { cell += 1 }
-  for i in cell + 1..=last { @n[i] += 1.0 }
-
-  for i in 1..last {
-    d = 1.0 + (@n[last] - 1.0) * percents[i] / 100.0 - @n[i]
-    if d >= 1.0 and @n[i + 1] - @n[i] > 1.0 { @step(i, 1) }
-    if d <= -1.0 and @n[i - 1] - @n[i] < -1.0 { @step(i, -1) }
-  }
-}
-
-fn Textbook.step(edit self, i: Int, sign: Int) {
-  d = F64(sign)
-  upper = (@n[i] - @n[i - 1] + d) * (@q[i + 1] - @q[i]) / (@n[i + 1] - @n[i])
-  lower = (@n[i + 1] - @n[i] - d) * (@q[i] - @q[i - 1]) / (@n[i] - @n[i - 1])
-  parabolic = @q[i] + d / (@n[i + 1] - @n[i - 1]) * (upper + lower)
-  linear = @q[i] + d * (@q[i + sign] - @q[i]) / (@n[i + sign] - @n[i])
-  @q[i] = if @q[i - 1] < parabolic < @q[i + 1] { parabolic } else { linear }
-  @n[i] += d
-}
-
 test "markers move as the paper says, on skewed and drifting streams" (seed: u16, trend: i8) {
   percents = [0.0, 25.0, 50.0, 70.0, 90.0, 95.0, 100.0]
   var rng = random.new(seed)
   readings = List.filled_by(300, at => rng.normal().exp() + F64(at * trend) / 1000.0)
 
   var markers = started_with(readings[..7])
-  var textbook = Textbook { q: readings[..7].sorted(), n: List.filled_by(7, at => F64(at + 1)) }
+  var model = Textbook {
+    percents,
+    q: readings[..7].sorted(),
+    n: List.filled_by(7, at => F64(at + 1)),
+  }
+
   for reading in readings[7..] {
     count_in(edit markers, reading)
     adjust(edit markers, percents)
-    textbook.add(reading, percents)
+    model.add(reading)
     for at, marker in markers {
-      expect F64(marker.rank) == textbook.n[at] and (marker.height - textbook.q[at]).abs() <= 1e-9
+      expect F64(marker.rank) == model.n[at] and (marker.height - model.q[at]).abs() <= 1e-9
     }
   }
 }

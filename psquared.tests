@@ -1,5 +1,6 @@
 import random
 import sorted
+import ./textbook { Textbook }
 
 // A tracker of the median and the 99th percentile, which has seven markers.
 fn tracker_of(readings: [F64]) -> Tracker {
@@ -98,7 +99,9 @@ fn Reading.value(self) -> F64 {
 
 type Tenths = Int where 0 <= it <= 1000
 
-fn layout_of(named: [Tenths]) -> Layout { Layout.new(named.map(n => F64(n) / 10.0)) }
+fn as_percents(named: [Tenths]) -> List<F64> { named.map(n => F64(n) / 10.0) }
+
+fn layout_of(named: [Tenths]) -> Layout { Layout.new(as_percents(named)) }
 
 fn finite_values(stream: [Reading]) -> List<F64> {
   stream.map(reading => reading.value()).filter(value => value.is_finite())
@@ -159,6 +162,56 @@ test "whatever the readings, estimates rise from the exact minimum to the exact 
     for halves in 0..200 {
       expect tracker.estimate(F64(halves) / 2.0) <= tracker.estimate(F64(halves + 1) / 2.0)
     }
+  }
+}
+
+fn expect_same_markers(tracker: Tracker, model: Textbook) {
+  expect tracker.markers.map(marker => F64(marker.rank)) == model.n
+  for at, marker in tracker.markers { expect (marker.height - model.q[at]).abs() <= 1e-9 }
+}
+
+test "in any layout, a tracker follows the paper, even when a reading ties with a marker" (
+  tenths: List<Tenths>,
+  shape: Shape,
+  seed: u16,
+  trend: i8,
+) {
+  named = tenths.first_items(6)
+  var tracker = Tracker.new(layout_of(named)), model = Textbook.new(as_percents(named))
+  var rng = random.new(seed)
+  for at, drawn in draw(shape, 300, seed) {
+    reading = drawn + F64(at * trend) / 1000.0
+    tracker.add(reading)
+    model.add(reading)
+    expect_same_markers(tracker, model)
+
+    if not tracker.is_exact() and rng.chance(0.2) {
+      // The two round differently, so each needs its own marker's height to get a true tie.
+      tied = rng.below(model.q.size)
+      tracker.add(tracker.markers[tied].height)
+      model.add(model.q[tied])
+      expect_same_markers(tracker, model)
+    }
+  }
+}
+
+test "on a few whole numbers, where markers tie with each other, each step follows the paper" (
+  tenths: List<Tenths>,
+  seed: u16,
+) {
+  named = tenths.first_items(6)
+  values = each(2, 3, 10)
+  var tracker = Tracker.new(layout_of(named)), model = Textbook.new(as_percents(named))
+  var rng = random.new(seed)
+  for _ in 0..100 {
+    reading = F64(rng.below(values))
+    tracker.add(reading)
+    reached = tracker.markers.map(marker => marker.height)
+    model.add(reading, tie_breaks: reached)
+    expect_same_markers(tracker, model)
+
+    // A height's last bit decides whether the next reading ties with it, so both go on from here.
+    model.q = reached
   }
 }
 
