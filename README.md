@@ -40,11 +40,36 @@ A layout of n percentiles has 2n + 3 markers: one for each, one at each end, and
 
 ## How far to trust it
 P-squared has no error bound. On the smooth, steady streams of 20,000 readings in the tests, the estimates are within a fifth of a percentile. It does worse on these:
-- **A drifting stream.** Estimates cover all of the readings, and markers move slowly. `warning()` tells you, once readings keep landing on one side of a marker at more than twice the right odds. A shift of one standard deviation shows within about 200 readings. Start a new tracker to follow the new level.
+- **A drifting stream.** Estimates cover all of the readings, and markers move slowly. `warning()` tells you, once readings keep landing on one side of a marker at more than twice the right odds. Start a new tracker to follow the new level.
 - **A wild outlier,** which can drag markers far off for a long time. That usually warns too.
 - **A few values that repeat.** An estimate can fall between two of them.
 
-Of 1,000 steady streams of 10,000 readings, up to 2 warned at some point, and up to 32 where the tail was very heavy.
+Each count below is out of 1,000 drawn streams, with p50 and p99 tracked. test/rates.stet measures these tables, and fails if they're out of date. They're samples, and not limits.
+
+### False warnings
+They're rare on most steady streams, but common where a tail is very heavy.
+
+| A steady stream of 10,000 readings | Warned at some point |
+|-|-:|
+| Uniform | 0 |
+| Normal | 0 |
+| Exponential | 1 |
+| Small whole numbers | 3 |
+| Lognormal, sigma 1 | 1 |
+| Lognormal, sigma 3 | 16 |
+| Pareto, alpha 1 | 51 |
+| Cauchy | 271 |
+
+### A shift
+When a long normal stream shifts by one standard deviation, it nearly always warns within 200 readings. An early shift is often missed, since the markers can still keep up with it.
+
+| Readings before the shift | Warned within 200 of a shift up | Of a shift down |
+|-:|-:|-:|
+| 20 | 1 | 1 |
+| 100 | 330 | 284 |
+| 300 | 962 | 954 |
+| 1,000 | 999 | 1,000 |
+| 5,000 | 1,000 | 1,000 |
 
 ## What's proved
 These hold for every stream of floats, rounding and overflow included.
