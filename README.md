@@ -41,7 +41,7 @@ A layout of n percentiles has 2n + 3 markers: one for each, one at each end, and
 ## How far to trust it
 P-squared has no error bound. On the smooth, steady streams of 20,000 readings in the tests, the estimates are within a fifth of a percentile. It does worse on these:
 - **A drifting stream.** Estimates cover all of the readings, and markers move slowly. `warning()` tells you, once readings keep landing on one side of a marker at more than twice the right odds. Start a new tracker to follow the new level.
-- **A wild outlier,** which can drag markers far off for a long time. That usually warns too.
+- **A wild outlier,** which can drag markers far off for a long time, often with no warning.
 - **A few values that repeat.** An estimate can fall between two of them.
 
 Each count below is out of 1,000 drawn streams, with p50 and p99 tracked. test/rates.stet measures these tables, and fails if they're out of date. They're samples, and not limits.
@@ -70,6 +70,24 @@ When a long normal stream shifts by one standard deviation, it nearly always war
 | 300 | 962 | 954 |
 | 1,000 | 999 | 1,000 |
 | 5,000 | 1,000 | 1,000 |
+
+### One wild outlier
+**Don't count on `warning()` to tell you of one.** These streams are lognormal (median 20, sigma 0.5), with one reading of 30,000 halfway. The short ones have the worst estimates, and seldom warn. The longest often warn, though their p99 is close. A larger outlier does more harm for longer, so cap your readings first if they can be wild.
+
+| Readings | Typical p99, as a multiple of the truth | p99 over twice the truth | Warning at the end |
+|-:|-:|-:|-:|
+| 300 | 74.6 | 1,000 | 49 |
+| 1,000 | 1.1 | 392 | 1 |
+| 3,000 | 1.0 | 14 | 0 |
+| 10,000 | 1.0 | 0 | 617 |
+
+An outlier can also hide a later drift, since the warning ignores one that's small beside the readings' mean distance from the middle. Here the shift comes after 1,000 normal readings, with an outlier halfway through them.
+
+| The outlier | Warned within 200 of a shift up | Of a shift down |
+|-|-:|-:|
+| 1,000 standard deviations | 994 | 999 |
+| 10,000 standard deviations | 42 | 115 |
+| 100,000 standard deviations | 0 | 0 |
 
 ## What's proved
 These hold for every stream of floats, rounding and overflow included.

@@ -3,6 +3,7 @@
 import io
 import psquared { Layout, Tracker }
 import random
+import sorted
 
 const streams = 1000
 
@@ -52,12 +53,16 @@ fn false_warning_row(shape: Shape) -> Text {
   "| {shape.title} | {warned.with_commas()} |"
 }
 
-// How many streams have no warning after `steady` readings, and get one soon after a shift.
-fn shifts_noticed(steady: Size, shift: F64) -> Int {
+// How many streams have no warning after `steady` readings, and get one soon after a shift. The
+// reading halfway through the steady ones has `spike` added to it.
+fn shifts_noticed(steady: Size, shift: F64, spike: F64 = 0.0) -> Int {
   var noticed = 0
   for seed in 0..streams {
     var rng = random.new(seed), tracker = new_tracker()
-    for _ in 0..steady { tracker.add(rng.normal()) }
+    for at in 0..steady {
+      tracker.add(rng.normal() + if at == steady / 2 { spike } else { 0.0 })
+    }
+
     if tracker.warning() is none {
       noticed += Int(warns_within(edit tracker, 200, () => rng.normal() + shift))
     }
@@ -72,10 +77,38 @@ fn shift_row(steady: Size) -> Text {
   "| {steady.with_commas()} | {up.with_commas()} | {down.with_commas()} |"
 }
 
+fn hidden_shift_row(spike: Int) -> Text {
+  up = shifts_noticed(1000, 1.0, F64(spike))
+  down = shifts_noticed(1000, -1.0, F64(spike))
+  "| {spike.with_commas()} standard deviations | {up.with_commas()} | {down.with_commas()} |"
+}
+
+// The readings are lognormal, with a median of 20, apart from one of 30,000 halfway.
+fn outlier_row(size: Size) -> Text {
+  var times_truth = List<F64>(), warning = 0
+  for seed in 0..streams {
+    var rng = random.new(seed), tracker = new_tracker()
+    var readings = List.filled_by(size, _ => 20.0 * (0.5 * rng.normal()).exp())
+    readings[size / 2] = 30_000.0
+    for reading in readings { tracker.add(reading) }
+
+    estimate = tracker.percentile(99.0) else panic("no readings")
+    truths = sorted.quantiles(readings, [0.99]) else panic("no readings")
+    times_truth.push(estimate / truths[0])
+    warning += Int(tracker.warning() is not none)
+  }
+
+  typical = times_truth.sorted()[streams / 2].to_fixed(1)
+  far_off = times_truth.count(times => times > 2.0)
+  "| {size.with_commas()} | {typical} | {far_off.with_commas()} | {warning.with_commas()} |"
+}
+
 fn main() -> u8 {
   var rows = List<Text>()
   for shape in Shape.all { rows.push(false_warning_row(shape)) }
   for steady in [20, 100, 300, 1000, 5000] { rows.push(shift_row(steady)) }
+  for size in [300, 1000, 3000, 10_000] { rows.push(outlier_row(size)) }
+  for spike in [1000, 10_000, 100_000] { rows.push(hidden_shift_row(spike)) }
 
   readme = io.read("README.md")
   missing = rows.filter(row => not readme.contains("\n{row}\n"))
