@@ -95,8 +95,8 @@ These hold for every stream of floats, rounding and overflow included.
 - After the start, `add` moves an inner marker in just two ways. It goes up a rank if the reading is below it. Then it steps one rank toward its ideal rank, if it's a whole rank or more away and the next rank is free. That step takes the curve's height if that lies strictly between its neighbors, and otherwise the straight line's.
 - The count, the minimum and the maximum are exact.
 - Until there are more readings than markers, the markers are those readings, sorted. A percentile is then the reading at its rank, or lies on the straight line between the two on either side. The rank is worked out in floats. For readings up to 1e50 in size, rounding leaves the value off that line by at most 1e-14 of the two readings' sizes added together, plus 1e-30.
-- Every estimate lies between the minimum and the maximum, and a higher percentile never gets a lower one. `estimates()` gives the same values as `percentile()`.
-- The distribution's bins run from the minimum to the maximum with no gaps, and their counts add up to the count.
+- Every estimate is read at its percentile's rank, off the straight line between the markers on either side. It lies between the minimum and the maximum, and a higher percentile never gets a lower one. `estimates()` gives the same values as `percentile()`.
+- The distribution's bins run from the minimum to the maximum with no gaps. There's one between each two markers, which counts the ranks between them, and those counts add up to the count.
 - A tracker never has more markers than its layout.
 - Only a reading that isn't finite is refused, and it changes nothing.
 - No index or sum goes out of range, apart from the count of readings. That's checked at run time, and can reach 2^56.

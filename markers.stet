@@ -46,6 +46,21 @@ pub spec fn is_interpolated(markers: [Marker], rank: F64, height: F64) -> Bool {
   }
 }
 
+// A height lies on the straight line between the markers on either side of its rank, however many
+// ranks are skipped between them.
+pub spec fn is_on_line(markers: [Marker], rank: F64, height: F64) -> Bool {
+  last = markers.last() else return false
+  if rank >= F64(last.rank) { return height == last.height }
+  every at in 1..markers.size {
+    low = F64(markers[at - 1].rank)
+    high = F64(markers[at].rank)
+    if low <= rank < high {
+      height
+        == interpolated(markers[at - 1].height, markers[at].height, (rank - low) / (high - low))
+    }
+  }
+}
+
 // The usual formula, kept from rounding past its end. Where that would overflow, a weighted mean.
 spec fn interpolated(from: F64, to: F64, share: F64) -> F64 {
   height = if (to - from).is_finite() {
@@ -189,18 +204,19 @@ pub fn height_at(markers: [Marker], rank: F64) -> F64 {
   proved require in_order(markers), markers.size > 0, rank >= F64(markers[0].rank)
 
   claim markers[0].height <= result <= markers[markers.size - 1].height
+  claim is_on_line(markers, rank, result)
   claim if has_every_rank(markers) { agrees_with(markers, rank, result) }
-  claim if has_every_rank(markers) { is_interpolated(markers, rank, result) }
+  claim if has_every_rank(markers) { is_interpolated(markers, rank, result) } by {
+    lines_join_readings(markers, rank, result)
+  }
 
   next = markers.find_where(marker => F64(marker.rank) > rank)
     else return markers[markers.size - 1].height
 
   below = markers[next - 1]
   above = markers[next]
-  prove if has_every_rank(markers) {
-    share_of_gap(rank, F64(below.rank), F64(above.rank)) == rank - F64(next)
-  } by {
-    share_of_one_rank(rank, next)
+  prove every at, marker in markers { (F64(marker.rank) > rank) == (at >= next) } by {
+    if at >= next { prove F64(marker.rank) >= F64(above.rank) }
   }
 
   part_way(below.height, above.height, share_of_gap(rank, F64(below.rank), F64(above.rank)))

@@ -13,7 +13,8 @@ import ./lag
 import ./layout
 import ./markers {
   Marker, adjust, agrees_with, count_in, has_every_rank, height_at, height_rises_with_rank, heights,
-  ideal_rank, in_order, insert, is_interpolated, moved_by_method, rank_of_percentile, watch_for_lag,
+  ideal_rank, in_order, insert, is_interpolated, is_on_line, moved_by_method, rank_of_percentile,
+  watch_for_lag,
 }
 
 pub type Layout = layout.Layout
@@ -187,6 +188,12 @@ pub fn Tracker.distribution(self) -> List<Bin> {
   claim every bin in result { bin.low <= bin.high and bin.count > 0 }
   claim every at in 1..result.size { result[at - 1].high == result[at].low }
   claim result.first()?.low == @minimum() and result.last()?.high == @maximum()
+  claim if @markers.size > 1 {
+    result.size == @markers.size - 1 and every at, bin in result {
+      bin.high == @markers[at + 1].height
+        and bin.count == @markers[at + 1].rank - (if at == 0 { 0 } else { @markers[at].rank })
+    }
+  }
 
   if @markers is [only] {
     return [Bin { low: only.height, high: only.height, count: 1 }]
@@ -221,12 +228,14 @@ pub fn Tracker.warning(self) -> DriftWarning? {
 
 // The claims above are written in terms of these definitions, which are never compiled.
 
-// An estimate lies between the minimum and the maximum. While the markers are the sorted readings,
-// it's the reading at its rank, or is interpolated between the two on either side.
+// An estimate lies between the minimum and the maximum, and is read off the lines that join the
+// markers. While those are the sorted readings, it's the reading at its rank, or is interpolated
+// between the two on either side.
 spec fn Tracker.is_sound(self, percent: F64, value: F64) -> Bool {
   rank = rank_of_percentile(percent, @readings.size)
   @markers.size > 0
     and @markers[0].height <= value <= @markers[@markers.size - 1].height
+    and is_on_line(@markers, rank, value)
     and if @readings.size <= @layout.marker_count() {
       agrees_with(@markers, rank, value) and is_interpolated(@markers, rank, value)
     }

@@ -48,10 +48,25 @@ proof fn part_way_rises_with_share(from: F64, to: F64, less: F64, more: F64) {
   }
 }
 
-proof fn share_of_one_rank(rank: F64, whole: Size) {
-  require whole <= 1 << 48, F64(whole) <= rank < F64(whole + 1)
+proof fn lines_join_readings(markers: [Marker], rank: F64, height: F64) {
+  require markers.size <= 1 << 48, has_every_rank(markers), is_on_line(markers, rank, height)
 
-  claim share_of_gap(rank, F64(whole), F64(whole + 1)) == rank - F64(whole)
+  claim is_interpolated(markers, rank, height)
+
+  prove every at in 1..markers.size {
+    if F64(at) <= rank < F64(at + 1) {
+      height == interpolated(markers[at - 1].height, markers[at].height, rank - F64(at))
+    }
+  } by {
+    prove markers[at - 1].rank == at and markers[at].rank == at + 1
+    share_of_one_rank(rank, at)
+  }
+}
+
+proof fn share_of_one_rank(rank: F64, whole: Size) {
+  require 1 <= whole <= 1 << 48, F64(whole) <= rank < F64(whole + 1)
+
+  claim identical((rank - F64(whole)) / (F64(whole + 1) - F64(whole)), rank - F64(whole))
 
   prove F64(whole + 1) - F64(whole) == 1.0
   prove identical(F64(whole + 1) - F64(whole), 1.0)
