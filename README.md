@@ -97,11 +97,11 @@ These hold for every stream of floats, rounding and overflow included.
 - Until there are more readings than markers, the markers are those readings, sorted. A percentile is then the reading at its rank, or lies on the straight line between the two on either side. The rank is worked out in floats. For readings up to 1e50 in size, rounding leaves the value off that line by at most 1e-14 of the two readings' sizes added together, plus 1e-30.
 - Every estimate is read at its percentile's rank, off the straight line between the markers on either side. It lies between the minimum and the maximum, and a higher percentile never gets a lower one. `estimates()` gives the same values as `percentile()`.
 - The distribution's bins run from the minimum to the maximum with no gaps. There's one between each two markers, which counts the ranks between them, and those counts add up to the count.
-- A tracker never has more markers than its layout.
+- Each named percentile has a marker, and a tracker of n percentiles never has more than 2n + 3.
 - Only a reading that isn't finite is refused, and it changes nothing.
 - No index or sum goes out of range, apart from the count of readings. That's checked at run time, and can reach 2^56.
 
 ## What's only tested
-- Where the layout puts its markers.
+- That the layout's percentiles rise, with a marker halfway between each two, so that it has all 2n + 3.
 - That the curve's formula is the paper's. It's compared with the paper's worked example, and `add` is compared with a plain version of its method, on many layouts and with readings that tie with markers.
 - Accuracy, the warning, and the memory that a million trackers take.

@@ -20,15 +20,33 @@ BadPercentile is Shown {
 pub fn Layout.new(percents: [F64]) -> Layout fails BadPercentile {
   claim succeeds == every percent in percents { 0.0 <= percent <= 100.0 }
   claim if succeeds { identical(result.named_percents(), percents) }
+  claim if succeeds {
+    every percent in percents { is_among(percent, result.marker_percents()) }
+  }
+
+  claim if succeeds { result.marker_count() <= 2 * percents.size + 3 }
 
   for percent in percents { check_percent(percent) }
 
   var inner = percents.filter(percent => 0.0 < percent < 100.0)
   inner.sort()
+  prove every percent in percents {
+    if 0.0 < percent < 100.0 { is_among(percent, inner) }
+  }
+
   inner.dedup()
+  prove every percent in percents {
+    if 0.0 < percent < 100.0 { is_among(percent, inner) }
+  }
 
   var marked: List<F64> = [0.0]
-  for percent in inner { mark_up_to(edit marked, percent) }
+  for at, percent in inner {
+    invariant marked.size == 2 * at + 1 and marked[0] == 0.0
+    invariant every done in 0..at { is_among(inner[done], marked) }
+
+    mark_up_to(edit marked, percent)
+  }
+
   mark_up_to(edit marked, 100.0)
 
   middle = marked.find_min_by(percent => (percent - 50.0).abs()) else never
@@ -57,3 +75,7 @@ pub fn Layout.marker_count(self) -> Size { @percents.marked.size }
 
 // The position of the marker that's nearest to the median.
 pub fn middle_marker(layout: Layout) -> Size { layout.percents.middle }
+
+spec fn is_among(percent: F64, percents: [F64]) -> Bool {
+  any other in percents { other == percent }
+}

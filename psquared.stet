@@ -62,7 +62,7 @@ pub type Tracker {
   }
 
 pub fn Tracker.new(take layout: Layout) -> Tracker {
-  claim result.readings.size == 0
+  claim result.readings.size == 0 and identical(result.layout, layout)
 
   Tracker { layout }
 }
