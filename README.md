@@ -104,4 +104,5 @@ These hold for every stream of floats, rounding and overflow included.
 ## What's only tested
 - That the layout's percentiles rise, with a marker halfway between each two, so that it has all 2n + 3.
 - That the curve's formula is the paper's. It's compared with the paper's worked example, and `add` is compared with a plain version of its method, on many layouts and with readings that tie with markers.
-- Accuracy, the warning, and the memory that a million trackers take.
+- The warning. Its evidence is compared with a plain version, and its rates are measured above.
+- Accuracy, and the memory that a million trackers take.

@@ -14,7 +14,7 @@ const most_evidence = 2.0 * enough_evidence
 const tolerance_share = 0.05
 
 // The evidence so far that a marker is too low, and that it's too high.
-pub type Lag { too_low: F64, too_high: F64 }
+pub type Lag { pub readonly too_low: F64, pub readonly too_high: F64 }
 
 pub fn Lag.new() -> Lag { Lag { too_low: 0.0, too_high: 0.0 } }
 

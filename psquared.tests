@@ -278,6 +278,60 @@ test "a shift of one standard deviation warns within 200 readings" {
   expect first_warning(readings) is some(count) and count > 5000
 }
 
+test "warnings don't depend on the readings' unit, or on where their zero is" {
+  (scale, zero) = each((1e-300, 0.0), (1e307, 0.0), (1.0, 1000.0), (1.0, -1000.0))
+  var plain = tracker_of([]), converted = tracker_of([])
+  for reading in draw(:normal, 1000, 1) + draw(:normal, 300, 2).map(reading => reading + 1.0) {
+    plain.add(reading)
+    converted.add(zero + scale * reading)
+    expect converted.warning() == plain.warning()
+  }
+
+  expect plain.warning() is not none
+}
+
+// The evidence against one side of a marker, after one more reading. It shares no code with
+// lag.stet, which it's there to check.
+fn plain_evidence(before: F64, landed_there: Bool, fair_share: F64) -> F64 {
+  if landed_there {
+    min(before + 1.0 - fair_share, 40.0)
+  } else {
+    max(before - 2.0 * fair_share, 0.0)
+  }
+}
+
+test "in any layout, a reading is weighed against the markers as they stood before it came" (
+  tenths: List<Tenths>,
+  shape: Shape,
+  seed: u16,
+  trend: i8,
+) {
+  named = tenths.first_items(6)
+  percents = Textbook.new(as_percents(named)).percents
+  middle = percents.find_min_by(percent => (percent - 50.0).abs()) else panic("no markers")
+
+  var tracker = Tracker.new(layout_of(named)), distances = List<F64>()
+  for count, drawn in draw(shape, 200, seed) {
+    reading = drawn + F64(count * trend) / 1000.0
+    before = tracker.markers
+    tracker.add(reading)
+    if count < percents.size { continue }
+
+    distances.push((reading - before[middle].height).abs())
+    tolerance = distances.sum() / F64(distances.size) / 20.0
+    expect (tracker.tolerance - tolerance).abs() <= 1e-9
+
+    for at in 1..before.size - 1 {
+      marker = before[at]
+      below = F64(marker.rank) / F64(count + 1)
+      too_low = plain_evidence(marker.lag.too_low, reading > marker.height + tolerance, 1.0 - below)
+      too_high = plain_evidence(marker.lag.too_high, reading < marker.height - tolerance, below)
+      expect (tracker.markers[at].lag.too_low - too_low).abs() <= 1e-9
+      expect (tracker.markers[at].lag.too_high - too_high).abs() <= 1e-9
+    }
+  }
+}
+
 test "a tail that grows warns about the high markers alone" {
   var readings = draw(:exponential, 22_000, 1)
   for at in 20_000..22_000 by 25 { readings[at] += 20.0 }
