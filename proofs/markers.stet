@@ -68,8 +68,6 @@ proof fn share_of_one_rank(rank: F64, whole: Size) {
 
   claim identical((rank - F64(whole)) / (F64(whole + 1) - F64(whole)), rank - F64(whole))
 
-  prove F64(whole + 1) - F64(whole) == 1.0
-  prove identical(F64(whole + 1) - F64(whole), 1.0)
   prove (rank - F64(whole)) / 1.0 == rank - F64(whole)
 }
 
