@@ -255,6 +255,10 @@ test "a steady stream never warns just because its readings repeat" {
   expect first_warning(waits.map(wait => min(wait, 3.0))) is none
 }
 
+test "a steady count of errors that's nearly always 0 never warns" {
+  expect first_warning(List.filled_by(3000, at => if at % 300 == 299 { 1.0 } else { 0.0 })) is none
+}
+
 test "markers that crowd into a tail don't warn while they wait for room there" {
   named: List<F64> = each([90.0, 95.0, 99.0, 99.9, 99.99], [0.01, 0.1, 1.0, 5.0, 10.0])
   var tracker = Tracker.new(Layout.new(named))
@@ -276,6 +280,19 @@ test "a shift of one standard deviation warns within 200 readings" {
   shift = each(1.0, -1.0)
   readings = draw(:normal, 5000, 1) + draw(:normal, 200, 2).map(reading => reading + shift)
   expect first_warning(readings) is some(count) and count > 5000
+}
+
+test "waits that triple warn, even if one in fifty is a timeout" {
+  var waits = draw(:normal, 21_000, 1).map(drawn => (0.3 * drawn).exp())
+  for edit wait in waits[20_000..] { wait *= 3.0 }
+  for at in 49..waits.size by 50 { waits[at] = 30_000.0 }
+  expect tracker_of(waits).warning() is some(warning) and warning.too_low.has(50.0)
+}
+
+test "one wild outlier doesn't hide a later shift" {
+  var readings = draw(:normal, 1000, 1) + draw(:normal, 200, 2).map(reading => reading + 1.0)
+  readings[500] = 100_000.0
+  expect tracker_of(readings).warning() is some(warning) and warning.too_low.has(50.0)
 }
 
 test "warnings don't depend on the readings' unit, or on where their zero is" {
