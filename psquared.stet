@@ -81,6 +81,11 @@ pub fn Tracker.add(edit self, reading: F64) fails NotFinite {
     moved_by_method(old @markers, @markers, reading, @layout.marker_percents())
   }
 
+  // However wild the earlier readings were, two close ones in a row leave a narrow tolerance.
+  claim if succeeds and (old @readings).last() is some(previous) and reading != previous {
+    @tolerance <= (reading * 0.05 - previous * 0.05).abs()
+  }
+
   if not reading.is_finite() { fail NotFinite { reading } }
 
   unused = @layout.marker_count() - @markers.size

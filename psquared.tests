@@ -259,6 +259,18 @@ test "a steady count of errors that's nearly always 0 never warns" {
   expect first_warning(List.filled_by(3000, at => if at % 300 == 299 { 1.0 } else { 0.0 })) is none
 }
 
+type Period = Int where 2 <= it <= 1000
+
+test "a steady stream of two values never warns, however rare one is" (
+  usual: i8,
+  rare: i8,
+  period: Period,
+  phase: u16,
+) {
+  readings = List.filled_by(2000, at => F64(if (at + phase) % period == 0 { rare } else { usual }))
+  expect first_warning(readings) is none
+}
+
 test "markers that crowd into a tail don't warn while they wait for room there" {
   named: List<F64> = each([90.0, 95.0, 99.0, 99.9, 99.99], [0.01, 0.1, 1.0, 5.0, 10.0])
   var tracker = Tracker.new(Layout.new(named))
@@ -293,6 +305,35 @@ test "one wild outlier doesn't hide a later shift" {
   var readings = draw(:normal, 1000, 1) + draw(:normal, 200, 2).map(reading => reading + 1.0)
   readings[500] = 100_000.0
   expect tracker_of(readings).warning() is some(warning) and warning.too_low.has(50.0)
+}
+
+test "whatever outliers came before, a marker that the readings leave behind is named" (
+  tenths: List<Tenths>,
+  outliers: List<Reading>,
+  shape: Shape,
+  seed: u16,
+) {
+  var earlier = draw(shape, 1000, seed), rng = random.new(seed)
+  for outlier in finite_values(outliers) { earlier[rng.below(earlier.size)] = outlier }
+
+  layout = layout_of([500] + tenths.first_items(3))
+  var tracker = Tracker.new(layout)
+  for reading in earlier { tracker.add(reading) }
+
+  level = each(50.0, -50.0)
+  var offsets = List<List<F64>>()
+  for drawn in draw(:uniform, 100, seed) {
+    offsets.push(tracker.markers.map(marker => level + drawn - marker.height))
+    tracker.add(level + drawn)
+  }
+
+  // A hundred readings on one side can be chance for a marker in a tail, but not for the others.
+  warning = tracker.warning() else DriftWarning { too_low: [], too_high: [] }
+  for at, percent in layout.marker_percents() {
+    if not (25.0 <= percent <= 75.0) { continue }
+    if offsets.all(offset => offset[at] > 0.1) { expect warning.too_low.has(percent) }
+    if offsets.all(offset => offset[at] < -0.1) { expect warning.too_high.has(percent) }
+  }
 }
 
 test "warnings don't depend on the readings' unit, or on where their zero is" {
