@@ -2,7 +2,8 @@
 
 ## Open questions about the spec
 - **What does it mean for a marker to lag?** P-squared keeps each marker within a rank or two of its ideal rank however far a stream drifts, so lag in rank says nothing. It's the height that falls behind. So here a marker lags when readings keep landing on one side of it far more often than its rank allows.
-- **Should a wild outlier warn, and may it hide a drift?** The spec only asks for a warning about drift. Today one outlier can leave p99 far off with no warning, and can widen the tolerance (see below) so that a later drift goes unnoticed. README.md has the figures.
+- **Should a wild outlier warn?** The spec only asks for a warning about drift. Today one outlier can leave p99 far off with no warning, as the method itself has no defense against one. Mending that means capping readings, or departing from P-squared. README.md has the figures.
+- **Should a steady stream warn when its markers are far off?** Today it does, as when regular timeouts drag p74.5 to many times its true value. The alternative is to excuse a lag that's small beside the gap to the next marker. That's much quieter, but a large enough outlier would then hide a drift.
 - **Which percentile is the "exact" one?** There are several definitions. This package takes the one that P-squared's ideal ranks come from, which is also NumPy's default: percentile p of n readings is at rank 1 + (n - 1) p / 100, on a straight line between the readings on either side.
 
 ## Rules that always hold
@@ -20,5 +21,5 @@
 - A curve that would land exactly on a neighbor is replaced too. That goes by its height after rounding.
 - A reading that ties with an inner marker counts as above it, as in the paper.
 - A bin counts the reading at its upper edge, and the first bin counts the minimum as well.
-- A reading is no evidence of lag if it's within a tolerance of the marker, which is a twentieth of the readings' mean distance from the middle marker. That keeps streams of whole numbers from warning, and it hides a drift that's smaller than that.
+- A reading is no evidence of lag if it's within a tolerance of the marker. That's a twentieth of the latest change from one reading to the next, but each change can widen it by half at most. It keeps streams of whole numbers from warning. It hides a drift that's smaller than that, as when a stream of one value jumps to an outlier, and from there straight to another value that never changes.
 - A warning ends by itself once the markers fit the readings again. The further out in a tail a marker is, the longer that takes.

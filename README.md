@@ -36,7 +36,7 @@ demo/main.stet is a longer example, with a stream that drifts.
 
 Before the first reading, the count is 0 and the other results are none or empty.
 
-A layout of n percentiles has 2n + 3 markers: one for each, one at each end, and one halfway between each two of those. A median and a 99th percentile take 272 bytes a tracker, or 34 numbers. bench/main.stet gave a million such trackers a thousand readings each, at about 55 ns a reading.
+A layout of n percentiles has 2n + 3 markers: one for each, one at each end, and one halfway between each two of those. A median and a 99th percentile take 280 bytes a tracker, or 35 numbers. bench/main.stet gave a million such trackers a thousand readings each, at about 55 ns a reading.
 
 ## How far to trust it
 P-squared has no error bound. On the smooth, steady streams of 20,000 readings in the tests, the estimates are within a fifth of a percentile. It does worse on these:
@@ -47,27 +47,30 @@ P-squared has no error bound. On the smooth, steady streams of 20,000 readings i
 Each count below is out of 1,000 drawn streams, with p50 and p99 tracked. test/rates.stet measures these tables, and fails if they're out of date. They're samples, and not limits.
 
 ### False warnings
-They're rare on most steady streams, but common where a tail is very heavy.
+They're rare on most steady streams, but common where a tail is very heavy, or some readings are far larger than the rest. Those drag a marker away from the other readings, and the warning can't tell that from drift. With regular timeouts it can last for tens of thousands of readings, and a new tracker won't help, so look at which markers it names, and on which side.
 
 | A steady stream of 10,000 readings | Warned at some point |
 |-|-:|
 | Uniform | 0 |
 | Normal | 0 |
 | Exponential | 1 |
-| Small whole numbers | 3 |
+| Small whole numbers | 2 |
 | Lognormal, sigma 1 | 1 |
-| Lognormal, sigma 3 | 16 |
-| Pareto, alpha 1 | 51 |
-| Cauchy | 271 |
+| Lognormal, sigma 3 | 34 |
+| Pareto, alpha 1 | 58 |
+| Cauchy | 328 |
+| 0, but 1 in 0.3% of readings | 0 |
+| About 0.1, but about 100 in 20% | 254 |
+| About 1, but 30,000 in 2% | 1,000 |
 
 ### A shift
 When a long normal stream shifts by one standard deviation, it nearly always warns within 200 readings. An early shift is often missed, since the markers can still keep up with it.
 
 | Readings before the shift | Warned within 200 of a shift up | Of a shift down |
 |-:|-:|-:|
-| 20 | 1 | 1 |
-| 100 | 330 | 284 |
-| 300 | 962 | 954 |
+| 20 | 1 | 2 |
+| 100 | 390 | 346 |
+| 300 | 974 | 967 |
 | 1,000 | 999 | 1,000 |
 | 5,000 | 1,000 | 1,000 |
 
@@ -76,18 +79,18 @@ When a long normal stream shifts by one standard deviation, it nearly always war
 
 | Readings | Typical p99, as a multiple of the truth | p99 over twice the truth | Warning at the end |
 |-:|-:|-:|-:|
-| 300 | 74.6 | 1,000 | 49 |
+| 300 | 74.6 | 1,000 | 90 |
 | 1,000 | 1.1 | 392 | 1 |
 | 3,000 | 1.0 | 14 | 0 |
-| 10,000 | 1.0 | 0 | 617 |
+| 10,000 | 1.0 | 0 | 629 |
 
-An outlier can also hide a later drift, since the warning ignores one that's small beside the readings' mean distance from the middle. Here the shift comes after 1,000 normal readings, with an outlier halfway through them.
+A later drift still warns. Here the shift comes after 1,000 normal readings, with an outlier halfway through them.
 
 | The outlier | Warned within 200 of a shift up | Of a shift down |
 |-|-:|-:|
-| 1,000 standard deviations | 994 | 999 |
-| 10,000 standard deviations | 42 | 115 |
-| 100,000 standard deviations | 0 | 0 |
+| 1,000 standard deviations | 999 | 1,000 |
+| 10,000 standard deviations | 999 | 1,000 |
+| 100,000 standard deviations | 986 | 989 |
 
 ## What's proved
 These hold for every stream of floats, rounding and overflow included.
@@ -98,11 +101,12 @@ These hold for every stream of floats, rounding and overflow included.
 - Every estimate is read at its percentile's rank, off the straight line between the markers on either side. It lies between the minimum and the maximum, and a higher percentile never gets a lower one. `estimates()` gives the same values as `percentile()`.
 - The distribution's bins run from the minimum to the maximum with no gaps. There's one between each two markers, which counts the ranks between them, and those counts add up to the count.
 - Each named percentile has a marker, and a tracker of n percentiles never has more than 2n + 3.
+- The warning ignores a reading that's within a tolerance of a marker. Each time the readings change, that tolerance is at most a twentieth of the change, however wild the earlier ones were.
 - Only a reading that isn't finite is refused, and it changes nothing.
 - No index or sum goes out of range, apart from the count of readings. That's checked at run time, and can reach 2^56.
 
 ## What's only tested
 - That the layout's percentiles rise, with a marker halfway between each two, so that it has all 2n + 3.
 - That the curve's formula is the paper's. It's compared with the paper's worked example, and `add` is compared with a plain version of its method, on many layouts and with readings that tie with markers.
-- The warning. Its evidence is compared with a plain version, and its rates are measured above.
+- The rest of the warning. Its evidence is compared with a plain version, it's tried after outliers of any size, and its rates are measured above.
 - Accuracy, and the memory that a million trackers take.

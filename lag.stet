@@ -10,8 +10,11 @@ const enough_evidence = 20.0
 // Without a ceiling, a warning would outlast a long drift by about as long again.
 const most_evidence = 2.0 * enough_evidence
 
-// The tolerance, as a share of the readings' mean distance from the middle marker.
+// The widest that the tolerance can be, as a share of the latest change in the readings.
 const tolerance_share = 0.05
+
+// The most that one change in the readings can multiply the tolerance by.
+const tolerance_growth = 1.5
 
 // The evidence so far that a marker is too low, and that it's too high.
 pub type Lag { pub readonly too_low: F64, pub readonly too_high: F64 }
@@ -39,11 +42,16 @@ fn weigh(evidence: F64, landed_there: Bool, fair_share: F64) -> F64 {
   (evidence + weight).clamp(0.0, most_evidence)
 }
 
-// Updates the tolerance with the `count`th reading that it has seen. Where readings repeat, as
-// whole numbers do, a marker closes in on a value without ever reaching it. With no tolerance,
-// every reading of that value would count against the marker, and a steady stream would warn.
-pub fn next_tolerance(tolerance: F64, reading: F64, middle: F64, count: Int) -> F64 {
+// Updates the tolerance, which is 0 until the readings first change. Where they repeat, as whole
+// numbers do, a marker closes in on a value without ever reaching it. With no tolerance, every
+// reading of that value would count against the marker, and a steady stream would warn.
+//
+// It follows the smaller changes from one reading to the next. A mean wouldn't do, since an outlier
+// would widen it enough to hide a drift, and a long run of one value would shrink it to nothing.
+pub fn next_tolerance(tolerance: F64, previous: F64, reading: F64) -> F64 {
+  if reading == previous { return tolerance }
+
   // Each is scaled first, since their plain difference could overflow.
-  distance = (reading * tolerance_share - middle * tolerance_share).abs()
-  tolerance + (distance - tolerance) / F64(count)
+  widest = (reading * tolerance_share - previous * tolerance_share).abs()
+  if tolerance == 0.0 { widest } else { min(widest, tolerance * tolerance_growth) }
 }

@@ -29,7 +29,13 @@ test "however long a lag lasted, it's soon over once the readings even out" {
   expect not Lag.new().after_rounds(10_000, [1.0]).after_rounds(41, [1.0, -1.0]).is_too_low()
 }
 
-test "the tolerance is a twentieth of the mean distance from the middle" {
-  expect next_tolerance(next_tolerance(0.0, 20.0, 0.0, 1), -60.0, 0.0, 2) == 2.0
-  expect next_tolerance(0.0, F64.max_value(), -F64.max_value(), 1).is_finite()
+test "the tolerance starts as a twentieth of the first change" {
+  expect next_tolerance(0.0, 10.0, each(30.0, -10.0)) == 1.0
+  expect next_tolerance(0.0, F64.max_value(), -F64.max_value()).is_finite()
+}
+
+test "the tolerance narrows at once, widens by half at most, and ignores a repeat" {
+  expect next_tolerance(100.0, 10.0, 30.0) == 1.0
+  expect next_tolerance(100.0, 10.0, 1e9) == 150.0
+  expect next_tolerance(100.0, 10.0, 10.0) == 100.0
 }

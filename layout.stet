@@ -4,8 +4,8 @@
 // each keep only a pointer to it.
 pub type Layout { percents: Frozen<Percents> }
 
-type Percents { named: List<F64>, marked: List<F64>, middle: Size }
-  claim @marked.size >= 3 and @middle < @marked.size
+type Percents { named: List<F64>, marked: List<F64> }
+  claim @marked.size >= 3
   claim every percent in @named { 0.0 <= percent <= 100.0 }
 
 pub data BadPercentile { percent: F64 }
@@ -49,8 +49,7 @@ pub fn Layout.new(percents: [F64]) -> Layout fails BadPercentile {
 
   mark_up_to(edit marked, 100.0)
 
-  middle = marked.find_min_by(percent => (percent - 50.0).abs()) else never
-  Layout { percents: Frozen.of(Percents { named: copy percents, marked, middle }) }
+  Layout { percents: Frozen.of(Percents { named: copy percents, marked }) }
 }
 
 fn mark_up_to(edit marked: List<F64>, percent: F64) {
@@ -72,9 +71,6 @@ pub fn Layout.named_percents(self) -> [F64] { @percents.named }
 pub fn Layout.marker_percents(self) -> [F64] { @percents.marked }
 
 pub fn Layout.marker_count(self) -> Size { @percents.marked.size }
-
-// The position of the marker that's nearest to the median.
-pub fn middle_marker(layout: Layout) -> Size { layout.percents.middle }
 
 spec fn is_among(percent: F64, percents: [F64]) -> Bool {
   any other in percents { other == percent }

@@ -32,8 +32,3 @@ test "n different percentiles get 2n + 3 rising markers, with one on each" (tent
   expect named.all(percent => marked.has(percent))
   for at in 1..marked.size { expect marked[at - 1] < marked[at] }
 }
-
-test "the middle marker is the one nearest to the median" {
-  layout = Layout.new([90.0, 99.0])
-  expect layout.marker_percents()[middle_marker(layout)] == 45.0
-}

@@ -49,12 +49,16 @@ pub type Tracker {
   markers: List<Marker> = [],
   // How far from a marker a reading has to land to count as evidence that it lags.
   tolerance: F64 = 0.0,
+  // The tolerance follows the change from this reading to the next.
+  latest: F64 = 0.0,
   // Every reading so far. It's there for the claims to speak of, and is never stored.
   readings: ProofOnly<List<F64>> = proof_only([]),
 }
   claim in_order(@markers)
   claim @markers.size == min(@readings.size, @layout.marker_count())
   claim if @readings.size > 0 { has_exact_ends(@markers, @readings) }
+  claim if @readings.last() is some(last) { identical(@latest, last) and last.is_finite() }
+  claim @tolerance >= 0.0
 
   // Until the readings outnumber the markers, the markers are those readings, sorted.
   claim if @readings.size <= @layout.marker_count() {
@@ -88,15 +92,19 @@ pub fn Tracker.add(edit self, reading: F64) fails NotFinite {
 
   if not reading.is_finite() { fail NotFinite { reading } }
 
+  count = @count()
+  if count > 0 {
+    @tolerance = lag.next_tolerance(@tolerance, @latest, reading)
+  }
+
+  @latest = reading
+
   unused = @layout.marker_count() - @markers.size
   if unused > 0 {
     // A list that grew by itself would have room to spare, in each of a million trackers.
     @markers.reserve(unused)
     insert(edit @markers, reading)
   } else {
-    count = @count()
-    middle = @markers[layout.middle_marker(@layout)].height
-    @tolerance = lag.next_tolerance(@tolerance, reading, middle, count - @markers.size + 1)
     watch_for_lag(edit @markers, count, reading, @tolerance)
     count_in(edit @markers, reading)
     adjust(edit @markers, @layout.marker_percents())

@@ -281,9 +281,9 @@ test "markers that crowd into a tail don't warn while they wait for room there" 
 }
 
 test "a rising stream leaves markers too low, and a falling one leaves them too high" {
-  // The top two markers stay within the tolerance of a rising stream's newest reading.
   rising = List.filled_by(5000, n => F64(n))
-  expect tracker_of(rising).warning() == DriftWarning { too_low: [25.0, 50.0, 74.5], too_high: [] }
+  expect tracker_of(rising).warning()
+    == DriftWarning { too_low: [25.0, 50.0, 74.5, 99.0, 99.5], too_high: [] }
   expect tracker_of(rising.reversed()).warning()
     == DriftWarning { too_low: [], too_high: [25.0, 50.0, 74.5, 99.0, 99.5] }
 }
@@ -366,17 +366,21 @@ test "in any layout, a reading is weighed against the markers as they stood befo
 ) {
   named = tenths.first_items(6)
   percents = Textbook.new(as_percents(named)).percents
-  middle = percents.find_min_by(percent => (percent - 50.0).abs()) else panic("no markers")
+  var readings = draw(shape, 200, seed)
+  for at in 0..readings.size { readings[at] += F64(at * trend) / 1000.0 }
 
-  var tracker = Tracker.new(layout_of(named)), distances = List<F64>()
-  for count, drawn in draw(shape, 200, seed) {
-    reading = drawn + F64(count * trend) / 1000.0
+  var tracker = Tracker.new(layout_of(named))
+  for count, reading in readings {
     before = tracker.markers
     tracker.add(reading)
     if count < percents.size { continue }
 
-    distances.push((reading - before[middle].height).abs())
-    tolerance = distances.sum() / F64(distances.size) / 20.0
+    // Each change so far limits the tolerance, and an older one limits it less.
+    limits = List.filled_by(count, age => {
+      (readings[count - age] - readings[count - age - 1]).abs() / 20.0 * F64(1.5).pow(F64(age))
+    })
+
+    tolerance = limits.min() else panic("no readings")
     expect (tracker.tolerance - tolerance).abs() <= 1e-9
 
     for at in 1..before.size - 1 {

@@ -16,6 +16,9 @@ table Shape   | title: Str {
   wide        | "Lognormal, sigma 3"
   pareto      | "Pareto, alpha 1"
   cauchy      | "Cauchy"
+  errors      | "0, but 1 in 0.3% of readings"
+  cached      | "About 0.1, but about 100 in 20%"
+  timeouts    | "About 1, but 30,000 in 2%"
 }
 
 fn Shape.draw(self, edit rng: random.Rng) -> F64 {
@@ -28,6 +31,9 @@ fn Shape.draw(self, edit rng: random.Rng) -> F64 {
     :wide => (3.0 * rng.normal()).exp()
     :pareto => 1.0 / (1.0 - rng.float())
     :cauchy => rng.normal() / rng.normal()
+    :errors => if rng.chance(0.003) { 1.0 } else { 0.0 }
+    :cached => (0.3 * rng.normal()).exp() * if rng.chance(0.2) { 100.0 } else { 0.1 }
+    :timeouts => if rng.chance(0.02) { 30_000.0 } else { (0.3 * rng.normal()).exp() }
   }
 }
 
