@@ -1,7 +1,7 @@
 # Notes
 
 ## Open questions about the spec
-- **What does it mean for a marker to lag?** P-squared keeps each marker within a rank or two of its ideal rank however far a stream drifts, so lag in rank says nothing. It's the height that falls behind. So here a marker lags when readings keep landing on one side of it far more often than its rank allows.
+- **What does it mean for a marker to lag?** Once a marker has reached its ideal rank, P-squared keeps it close however far a stream drifts, so lag in rank says nothing. It's the height that falls behind. So here a marker lags when readings keep landing on one side of it far more often than its rank allows.
 - **Should a wild outlier warn?** The spec only asks for a warning about drift. Today one outlier can leave p99 far off with no warning, as the method itself has no defense against one. Mending that means capping readings, or departing from P-squared. README.md has the figures.
 - **Should a steady stream warn when its markers are far off?** Today it does, as when regular timeouts drag p74.5 to many times its true value. The alternative is to excuse a lag that's small beside the gap to the next marker. That's much quieter, but a large enough outlier would then hide a drift.
 - **Which percentile is the "exact" one?** There are several definitions. This package takes the one that P-squared's ideal ranks come from, which is also NumPy's default: percentile p of n readings is at rank 1 + (n - 1) p / 100, on a straight line between the readings on either side.

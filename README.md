@@ -106,7 +106,7 @@ These hold for every stream of floats, rounding and overflow included.
 - No index or sum goes out of range, apart from the count of readings. That's checked at run time, and can reach 2^56.
 
 ## What's only tested
-- That the layout's percentiles rise, with a marker halfway between each two, so that it has all 2n + 3.
+- That the layout's percentiles never fall, with a marker halfway between each two, so that it has all 2n + 3.
 - That the curve's formula is the paper's. It's compared with the paper's worked example, and `add` is compared with a plain version of its method, on many layouts and with readings that tie with markers.
 - The rest of the warning. Its evidence is compared with a plain version, it's tried after outliers of any size, and its rates are measured above.
 - Accuracy, and the memory that a million trackers take.

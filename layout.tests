@@ -32,3 +32,13 @@ test "n different percentiles get 2n + 3 rising markers, with one on each" (tent
   expect named.all(percent => marked.has(percent))
   for at in 1..marked.size { expect marked[at - 1] < marked[at] }
 }
+
+test "markers never fall, even between percentiles that are as close as floats can be" (
+  floats: List<F64>,
+) {
+  drawn = floats.map(float => float.abs()).filter(percent => percent <= 100.0) + [0.0, 100.0]
+  named = drawn + drawn.map(percent => percent.nextafter(50.0))
+  marked = copy Layout.new(named).marker_percents()
+  expect marked.size == 2 * Set.of(named.map(percent => percent.bits())).size - 1
+  expect marked.first() == 0.0 and marked.is_sorted() and marked.last() == 100.0
+}
