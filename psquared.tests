@@ -2,9 +2,9 @@ import random
 import sorted
 import ./textbook { Textbook }
 
-// A tracker of the median and the 99th percentile, which has seven markers.
-fn tracker_of(readings: [F64]) -> Tracker {
-  var tracker = Tracker.new(Layout.new([50.0, 99.0]))
+// Unless others are named, it tracks the median and the 99th percentile, with seven markers.
+fn tracker_of(readings: [F64], named: [F64] = [50.0, 99.0]) -> Tracker {
+  var tracker = Tracker.new(Layout.new(named))
   for reading in readings { tracker.add(reading) }
   tracker
 }
@@ -286,6 +286,40 @@ test "a rising stream leaves markers too low, and a falling one leaves them too 
     == DriftWarning { too_low: [25.0, 50.0, 74.5, 99.0, 99.5], too_high: [] }
   expect tracker_of(rising.reversed()).warning()
     == DriftWarning { too_low: [], too_high: [25.0, 50.0, 74.5, 99.0, 99.5] }
+}
+
+test "a warning lists each named percentile once, in rising order, and never 100" {
+  rising = List.filled_by(5000, n => F64(n))
+  expect tracker_of(rising, named: [99.0, 50.0, 50.0, 100.0]).warning()
+    == DriftWarning { too_low: [50.0, 99.0], too_high: [] }
+  expect tracker_of(rising, named: [99.0]).warning()
+    == DriftWarning { too_low: [99.0], too_high: [] }
+}
+
+test "a layout that names nothing between 0 and 100 is watched as 50" {
+  named: List<F64> = each([], [0.0, 100.0])
+  falling = List.filled_by(5000, n => F64(4999 - n))
+  expect tracker_of(falling, named).warning() == DriftWarning { too_low: [], too_high: [50.0] }
+}
+
+// Waits run from `scale` to twice that, apart from one in fifty, which is a timeout.
+fn wait_or_timeout(at: Int, scale: F64 = 1.0) -> F64 {
+  if at % 50 == 49 { 30_000.0 } else { scale * (1.0 + F64(37 * at % 100) / 100.0) }
+}
+
+test "a steady service with timeouts doesn't warn of markers that weren't named" {
+  var tracker = tracker_of([])
+  for at in 0..3000 {
+    tracker.add(wait_or_timeout(at))
+    if tracker.count() >= 1000 { expect tracker.warning() is none }
+  }
+
+  expect tracker.estimates().map(it => it.value.to_fixed(2)) == ["1.53", "29977.43"]
+}
+
+test "when that service slows down, the warning names the median alone" {
+  waits = List.filled_by(3200, at => wait_or_timeout(at, scale: if at < 3000 { 1.0 } else { 3.0 }))
+  expect tracker_of(waits).warning() == DriftWarning { too_low: [50.0], too_high: [] }
 }
 
 test "a shift of one standard deviation warns within 200 readings" {
