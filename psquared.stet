@@ -227,6 +227,10 @@ pub fn Tracker.distribution(self) -> List<Bin> {
 // in. Start a new tracker if that's what you need.
 pub fn Tracker.warning(self) -> DriftWarning? {
   claim never panics
+  claim if result is some(warning) {
+    may_be_listed(warning.too_low, @layout.named_percents())
+      and may_be_listed(warning.too_high, @layout.named_percents())
+  }
 
   percents = @layout.marker_percents()
   var too_low = List<F64>(), too_high = List<F64>()
@@ -252,6 +256,16 @@ spec fn Tracker.is_sound(self, percent: F64, value: F64) -> Bool {
     and if @readings.size <= @layout.marker_count() {
       agrees_with(@markers, rank, value) and is_interpolated(@markers, rank, value)
     }
+}
+
+// A warning lists named percentiles between 0 and 100, once each and in rising order. It may list
+// 50 if none was named there.
+spec fn may_be_listed(listed: [F64], named: [F64]) -> Bool {
+  names_only_ends = every percent in named { percent == 0.0 or percent == 100.0 }
+  (every at in 1..listed.size { listed[at - 1] < listed[at] }) and every percent in listed {
+    0.0 < percent < 100.0
+      and ((any other in named { other == percent }) or (names_only_ends and percent == 50.0))
+  }
 }
 
 spec fn has_exact_ends(markers: [Marker], readings: [F64]) -> Bool {

@@ -302,6 +302,40 @@ test "a layout that names nothing between 0 and 100 is watched as 50" {
   expect tracker_of(falling, named).warning() == DriftWarning { too_low: [], too_high: [50.0] }
 }
 
+test "in any layout, a warning lists just the named percentiles whose markers lag" (
+  tenths: List<Tenths>,
+  shape: Shape,
+  seed: u16,
+  trend: i8,
+) {
+  named = tenths.first_items(6)
+  percents = Textbook.new(as_percents(named)).percents
+  var watched = as_percents(Set.of(named.filter(n => 0 < n < 1000)).keys().sorted())
+  if watched.is_empty() { watched.push(50.0) }
+
+  var tracker = Tracker.new(layout_of(named))
+  for at, drawn in draw(shape, 300, seed) {
+    tracker.add(drawn + F64(at * trend) / 1000.0)
+    var expected = DriftWarning { too_low: [], too_high: [] }
+    for place, marker in tracker.markers {
+      if not watched.has(percents[place]) { continue }
+      if marker.lag.is_too_low() { expected.too_low.push(percents[place]) }
+      if marker.lag.is_too_high() { expected.too_high.push(percents[place]) }
+    }
+
+    if expected.too_low.is_empty() and expected.too_high.is_empty() {
+      expect tracker.warning() is none
+    } else {
+      expect tracker.warning() == expected
+    }
+  }
+}
+
+test "a percentile is listed once, even if a halfway marker rounds to it" {
+  named = [50.0, F64(50.0).nextafter(100.0)]
+  expect tracker_of(List.filled_by(5000, n => F64(n)), named).warning()?.too_low == copy named[..]
+}
+
 // Waits run from `scale` to twice that, apart from one in fifty, which is a timeout.
 fn wait_or_timeout(at: Int, scale: F64 = 1.0) -> F64 {
   if at % 50 == 49 { 30_000.0 } else { scale * (1.0 + F64(37 * at % 100) / 100.0) }
