@@ -1,10 +1,7 @@
 # Notes
 
 ## Open questions about the spec
-- **What does it mean for a marker to lag?** Once a marker has reached its ideal rank, P-squared keeps it close however far a stream drifts, so lag in rank says nothing. It's the height that falls behind. So here a marker lags when readings keep landing on one side of it far more often than its rank allows.
-- **Should a wild outlier warn?** The spec only asks for a warning about drift. Today one outlier can leave p99 far off with no warning, as the method itself has no defense against one. Mending that means capping readings, or departing from P-squared. README.md has the figures.
-- **Should a steady stream warn when its markers are far off?** Today it does, as when regular timeouts drag p74.5 to many times its true value. The alternative is to excuse a lag that's small beside the gap to the next marker. That's much quieter, but a large enough outlier would then hide a drift.
-- **Which percentile is the "exact" one?** There are several definitions. This package takes the one that P-squared's ideal ranks come from, which is also NumPy's default: percentile p of n readings is at rank 1 + (n - 1) p / 100, on a straight line between the readings on either side.
+There are none.
 
 ## Rules that always hold
 1. Markers never fall out of order.
@@ -12,14 +9,19 @@
 3. The count, the minimum and the maximum are exact.
 4. Until there are more readings than markers, every percentile is exact.
 5. An estimate is always a real number between the minimum and the maximum, and a higher percentile never gets a lower one.
-6. A tracker never grows past its markers, however many readings it gets.
+6. A tracker never grows past its markers, however many readings it gets. One of p50 and p99 stays within 40 numbers.
 7. A reading that's refused changes nothing, and no finite reading is refused.
+8. A warning never lists a percentile that wasn't named, apart from 50 when none was named between 0 and 100.
 
 ## Other rules
+- A marker lags when readings keep landing on one side of it far more often than its rank allows. Lag in rank says nothing, since P-squared keeps a marker near its ideal rank however far a stream drifts.
+- "Exact" is the straight line between ranks, as in NumPy's default: percentile p of n readings is at rank 1 + (n - 1) p / 100.
+- A wild outlier needn't warn. Readings aren't capped, and the method stays P-squared.
+- A steady stream may warn if huge readings have dragged a named marker off. The owner accepts that, so don't sharpen the rule. A marker that wasn't named never warns, however far off it is.
 - An estimate is read at its percentile's ideal rank, on the straight line between the markers on either side. The paper returns the marker's own height, which is far too low for a high percentile of a short stream. Once a marker has caught up with its ideal rank, the two differ by less than one rank's worth.
 - Percentiles may be named in any order. A repeat, 0 and 100 cost no marker, and a layout that names none still tracks the middle.
 - A curve that would land exactly on a neighbor is replaced too. That goes by its height after rounding.
 - A reading that ties with an inner marker counts as above it, as in the paper.
 - A bin counts the reading at its upper edge, and the first bin counts the minimum as well.
 - A reading is no evidence of lag if it's within a tolerance of the marker. That's a twentieth of the latest change from one reading to the next, but each change can widen it by half at most. It keeps streams of whole numbers from warning. It hides a drift that's smaller than that, as when a stream of one value jumps to an outlier, and from there straight to another value that never changes.
-- A warning ends by itself once the markers fit the readings again. The further out in a tail a marker is, the longer that takes.
+- A warning ends by itself once the named markers fit the readings again. The further out in a tail a marker is, the longer that takes.

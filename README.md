@@ -30,7 +30,7 @@ demo/main.stet is a longer example, with a stream that drifts.
 | `estimates()` | Estimates the named percentiles, in the order that they were named. |
 | `percentile(percent)` | Estimates any percentile. One that wasn't named is much rougher. |
 | `distribution()` | Returns a rough histogram, with a bin between each two markers. |
-| `warning()` | Says which markers keep lagging behind the readings, if any do. |
+| `warning()` | Lists the named percentiles whose markers keep lagging behind the readings, in rising order, if any do. 0 and 100 never lag, and a layout that names nothing between them is watched as 50. |
 | `count()`, `minimum()`, `maximum()` | Are always exact. |
 | `is_exact()` | Says whether every percentile is still exact. |
 
@@ -40,14 +40,14 @@ A layout of n percentiles has 2n + 3 markers: one for each, one at each end, and
 
 ## How far to trust it
 P-squared has no error bound. On the smooth, steady streams of 20,000 readings in the tests, the estimates are within a fifth of a percentile. It does worse on these:
-- **A drifting stream.** Estimates cover all of the readings, and markers move slowly. `warning()` tells you, once readings keep landing on one side of a marker at more than twice the right odds. Start a new tracker to follow the new level.
+- **A drifting stream.** Estimates cover all of the readings, and markers move slowly. `warning()` tells you, once readings keep landing on one side of a named percentile's marker at more than twice the right odds. Start a new tracker to follow the new level.
 - **A wild outlier,** which can drag markers far off for a long time, often with no warning.
 - **A few values that repeat.** An estimate can fall between two of them.
 
 Each count below is out of 1,000 drawn streams, with p50 and p99 tracked. test/rates.stet measures these tables, and fails if they're out of date. They're samples, and not limits.
 
 ### False warnings
-They're rare on most steady streams, but common where a tail is very heavy, or some readings are far larger than the rest. Those drag a marker away from the other readings, and the warning can't tell that from drift. With regular timeouts it can last for tens of thousands of readings, and a new tracker won't help, so look at which markers it names, and on which side.
+They're rare on most steady streams, but common where some readings are far larger than the rest. Those drag a named marker away from the other readings, and the warning can't tell that from drift.
 
 | A steady stream of 10,000 readings | Warned at some point |
 |-|-:|
@@ -56,41 +56,41 @@ They're rare on most steady streams, but common where a tail is very heavy, or s
 | Exponential | 1 |
 | Small whole numbers | 2 |
 | Lognormal, sigma 1 | 1 |
-| Lognormal, sigma 3 | 34 |
-| Pareto, alpha 1 | 58 |
-| Cauchy | 328 |
+| Lognormal, sigma 3 | 4 |
+| Pareto, alpha 1 | 9 |
+| Cauchy | 7 |
 | 0, but 1 in 0.3% of readings | 0 |
-| About 0.1, but about 100 in 20% | 254 |
-| About 1, but 30,000 in 2% | 1,000 |
+| About 0.1, but about 100 in 20% | 248 |
+| About 1, but 30,000 in 2% | 787 |
 
 ### A shift
 When a long normal stream shifts by one standard deviation, it nearly always warns within 200 readings. An early shift is often missed, since the markers can still keep up with it.
 
 | Readings before the shift | Warned within 200 of a shift up | Of a shift down |
 |-:|-:|-:|
-| 20 | 1 | 2 |
-| 100 | 390 | 346 |
-| 300 | 974 | 967 |
+| 20 | 1 | 0 |
+| 100 | 369 | 283 |
+| 300 | 958 | 948 |
 | 1,000 | 999 | 1,000 |
 | 5,000 | 1,000 | 1,000 |
 
 ### One wild outlier
-**Don't count on `warning()` to tell you of one.** These streams are lognormal (median 20, sigma 0.5), with one reading of 30,000 halfway. The short ones have the worst estimates, and seldom warn. The longest often warn, though their p99 is close. A larger outlier does more harm for longer, so cap your readings first if they can be wild.
+**Don't count on `warning()` to tell you of one.** These streams are lognormal (median 20, sigma 0.5), with one reading of 30,000 halfway. The short ones have the worst estimates, and none is warning at the end. A larger outlier does more harm for longer, so cap your readings first if they can be wild.
 
 | Readings | Typical p99, as a multiple of the truth | p99 over twice the truth | Warning at the end |
 |-:|-:|-:|-:|
-| 300 | 74.6 | 1,000 | 90 |
-| 1,000 | 1.1 | 392 | 1 |
+| 300 | 74.6 | 1,000 | 0 |
+| 1,000 | 1.1 | 392 | 0 |
 | 3,000 | 1.0 | 14 | 0 |
-| 10,000 | 1.0 | 0 | 629 |
+| 10,000 | 1.0 | 0 | 0 |
 
 A later drift still warns. Here the shift comes after 1,000 normal readings, with an outlier halfway through them.
 
 | The outlier | Warned within 200 of a shift up | Of a shift down |
 |-|-:|-:|
 | 1,000 standard deviations | 999 | 1,000 |
-| 10,000 standard deviations | 999 | 1,000 |
-| 100,000 standard deviations | 986 | 989 |
+| 10,000 standard deviations | 998 | 1,000 |
+| 100,000 standard deviations | 993 | 1,000 |
 
 ## What's proved
 These hold for every stream of floats, rounding and overflow included.
@@ -101,6 +101,7 @@ These hold for every stream of floats, rounding and overflow included.
 - Every estimate is read at its percentile's rank, off the straight line between the markers on either side. It lies between the minimum and the maximum, and a higher percentile never gets a lower one. `estimates()` gives the same values as `percentile()`.
 - The distribution's bins run from the minimum to the maximum with no gaps. There's one between each two markers, which counts the ranks between them, and those counts add up to the count.
 - Each named percentile has a marker, and a tracker of n percentiles never has more than 2n + 3.
+- A warning lists just the named percentiles whose markers have enough evidence against them, in rising order, and once on that side. It never lists 0 or 100, or one that wasn't named, apart from 50 if none was named between them. If none has enough evidence, there's no warning.
 - Each time the readings change, the warning's tolerance is at most a twentieth of that change, however wild the earlier ones were. That the warning counts every reading further than that from a marker is only tested.
 - Only a reading that isn't finite is refused, and it changes nothing.
 - No index or sum goes out of range, apart from the count of readings. That's checked at run time, and can reach 2^56.

@@ -4,9 +4,23 @@
 // each keep only a pointer to it.
 pub type Layout { percents: Frozen<Percents> }
 
-type Percents { named: List<F64>, marked: List<F64> }
+type Percents { named: List<F64>, marked: List<F64>, watched: List<Watched> }
   claim @marked.size >= 3
   claim every percent in @named { 0.0 <= percent <= 100.0 }
+  claim every one in @watched { one.at < @marked.size and @marked[one.at] == one.percent }
+  claim every high in 0..@watched.size {
+    every low in 0..high { @watched[low].percent < @watched[high].percent }
+  }
+
+  claim every one in @watched { is_watched(one.percent, @named) }
+  claim @watched.size > 0 and every percent in @named {
+    if 0.0 < percent < 100.0 {
+      any one in @watched { one.percent == percent }
+    }
+  }
+
+// A percentile that a warning may speak of, and where its marker is in the row.
+internal data Watched { percent: F64, at: Size }
 
 pub data BadPercentile { percent: F64 }
 
@@ -42,14 +56,17 @@ pub fn Layout.new(percents: [F64]) -> Layout fails BadPercentile {
   var marked: List<F64> = [0.0]
   for at, percent in inner {
     invariant marked.size == 2 * at + 1 and marked[0] == 0.0
-    invariant every done in 0..at { is_among(inner[done], marked) }
+    invariant every done in 0..at { marked[2 * done + 2] == inner[done] }
 
     mark_up_to(edit marked, percent)
   }
 
   mark_up_to(edit marked, 100.0)
 
-  Layout { percents: Frozen.of(Percents { named: copy percents, marked }) }
+  var watched = List.filled_by(inner.size, at => Watched { percent: inner[at], at: 2 * at + 2 })
+  if inner.is_empty() { watched.push(Watched { percent: 50.0, at: 1 }) }
+
+  Layout { percents: Frozen.of(Percents { named: copy percents, marked, watched }) }
 }
 
 fn mark_up_to(edit marked: List<F64>, percent: F64) {
@@ -71,6 +88,15 @@ pub fn Layout.named_percents(self) -> [F64] { @percents.named }
 pub fn Layout.marker_percents(self) -> [F64] { @percents.marked }
 
 pub fn Layout.marker_count(self) -> Size { @percents.marked.size }
+
+// The markers of the named percentiles, in rising order. That leaves out 0 and 100, which are
+// exact. If no other was named, it's the middle marker.
+internal fn Layout.watched_markers(self) -> [Watched] { @percents.watched }
+
+spec fn is_watched(percent: F64, named: [F64]) -> Bool {
+  names_only_ends = every other in named { other == 0.0 or other == 100.0 }
+  if names_only_ends { percent == 50.0 } else { 0.0 < percent < 100.0 and is_among(percent, named) }
+}
 
 spec fn is_among(percent: F64, percents: [F64]) -> Bool {
   any other in percents { other == percent }

@@ -31,8 +31,8 @@ pub data Estimate { percent: F64, value: F64 }
 // About `count` readings lie from `low` to `high`. Where readings repeat, the two may be equal.
 pub data Bin { low: F64, high: F64, count: Size }
 
-// The percentiles of the markers that keep lagging behind the recent readings. Those can be any of
-// the layout's inner markers, and not just the named ones.
+// The named percentiles whose markers keep lagging behind the recent readings, once each and in
+// rising order. A layout that names none between 0 and 100 is watched as 50.
 pub data DriftWarning { too_low: List<F64>, too_high: List<F64> }
 
 DriftWarning is Shown {
@@ -222,23 +222,26 @@ pub fn Tracker.distribution(self) -> List<Bin> {
   bins
 }
 
-// Warns while readings keep landing on one side of a marker at more than twice the odds that its
-// rank allows. The estimates cover the whole stream, so they no longer describe what's coming
-// in. Start a new tracker if that's what you need.
+// Warns while readings keep landing on one side of a named percentile's marker at more than twice
+// the odds that its rank allows. The estimates cover the whole stream, so they no longer describe
+// what's coming in. Start a new tracker if that's what you need.
 pub fn Tracker.warning(self) -> DriftWarning? {
   claim never panics
+  claim if result is some(warning) { warning.too_low.size + warning.too_high.size > 0 }
   claim if result is some(warning) {
     may_be_listed(warning.too_low, @layout.named_percents())
       and may_be_listed(warning.too_high, @layout.named_percents())
   }
 
-  percents = @layout.marker_percents()
-  var too_low = List<F64>(), too_high = List<F64>()
-  for at, marker in @markers {
-    if marker.lag.is_too_low() { too_low.push(percents[at]) }
-    if marker.lag.is_too_high() { too_high.push(percents[at]) }
+  claim if @readings.size > @layout.marker_count() {
+    every one in @layout.watched_markers() { reports(result, one.percent, @markers[one.at].lag) }
   }
 
+  if @is_exact() { return none }
+
+  watched = @layout.watched_markers()
+  too_low = watched.filter(it => @markers[it.at].lag.is_too_low()).map(it => it.percent)
+  too_high = watched.filter(it => @markers[it.at].lag.is_too_high()).map(it => it.percent)
   if too_low.is_empty() and too_high.is_empty() { return none }
   DriftWarning { too_low, too_high }
 }
@@ -266,6 +269,13 @@ spec fn may_be_listed(listed: [F64], named: [F64]) -> Bool {
     0.0 < percent < 100.0
       and ((any other in named { other == percent }) or (names_only_ends and percent == 50.0))
   }
+}
+
+// A percentile is listed on just the sides where its marker has enough evidence against it.
+spec fn reports(result: DriftWarning?, percent: F64, evidence: lag.Lag) -> Bool {
+  warning = result else return not evidence.is_too_low() and not evidence.is_too_high()
+  evidence.is_too_low() == (any listed in warning.too_low { listed == percent })
+    and evidence.is_too_high() == (any listed in warning.too_high { listed == percent })
 }
 
 spec fn has_exact_ends(markers: [Marker], readings: [F64]) -> Bool {

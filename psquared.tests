@@ -282,10 +282,9 @@ test "markers that crowd into a tail don't warn while they wait for room there" 
 
 test "a rising stream leaves markers too low, and a falling one leaves them too high" {
   rising = List.filled_by(5000, n => F64(n))
-  expect tracker_of(rising).warning()
-    == DriftWarning { too_low: [25.0, 50.0, 74.5, 99.0, 99.5], too_high: [] }
+  expect tracker_of(rising).warning() == DriftWarning { too_low: [50.0, 99.0], too_high: [] }
   expect tracker_of(rising.reversed()).warning()
-    == DriftWarning { too_low: [], too_high: [25.0, 50.0, 74.5, 99.0, 99.5] }
+    == DriftWarning { too_low: [], too_high: [50.0, 99.0] }
 }
 
 test "a warning lists each named percentile once, in rising order, and never 100" {
@@ -375,7 +374,7 @@ test "one wild outlier doesn't hide a later shift" {
   expect tracker_of(readings).warning() is some(warning) and warning.too_low.has(50.0)
 }
 
-test "whatever outliers came before, a marker that the readings leave behind is named" (
+test "whatever outliers came before, a percentile that the readings leave behind is named" (
   tenths: List<Tenths>,
   outliers: List<Reading>,
   shape: Shape,
@@ -398,7 +397,7 @@ test "whatever outliers came before, a marker that the readings leave behind is 
   // A hundred readings on one side can be chance for a marker in a tail, but not for the others.
   warning = tracker.warning() else DriftWarning { too_low: [], too_high: [] }
   for at, percent in layout.marker_percents() {
-    if not (25.0 <= percent <= 75.0) { continue }
+    if not (25.0 <= percent <= 75.0 and layout.named_percents().has(percent)) { continue }
     if offsets.all(offset => offset[at] > 0.1) { expect warning.too_low.has(percent) }
     if offsets.all(offset => offset[at] < -0.1) { expect warning.too_high.has(percent) }
   }
@@ -462,21 +461,23 @@ test "in any layout, a reading is weighed against the markers as they stood befo
   }
 }
 
-test "a tail that grows warns about the high markers alone" {
+test "a tail that grows warns about the high percentile alone" {
   var readings = draw(:exponential, 22_000, 1)
   for at in 20_000..22_000 by 25 { readings[at] += 20.0 }
-  expect tracker_of(readings).warning() == DriftWarning { too_low: [99.0, 99.5], too_high: [] }
+  expect tracker_of(readings).warning() == DriftWarning { too_low: [99.0], too_high: [] }
 }
 
-test "after a burst, the warning lasts until the last marker has come back" {
+test "after a burst, the warning lasts until the last named marker has come back" {
   burst = draw(:uniform, 20_000, 1) + List.filled(60, 2.0)
-  expect tracker_of(burst).warning()?.too_low == [50.0, 74.5, 99.0, 99.5]
+  expect tracker_of(burst).warning()?.too_low == [50.0, 99.0]
 
-  recovering = tracker_of(burst + draw(:uniform, 5000, 2))
-  expect recovering.estimate(99.5) > 1.1
-  expect recovering.warning() == DriftWarning { too_low: [], too_high: [99.5] }
+  recovering = burst + draw(:uniform, 5000, 2)
+  expect tracker_of(recovering).estimate(99.5) > 1.1 and tracker_of(recovering).warning() is none
+  expect tracker_of(recovering, named: [50.0, 99.0, 99.5]).warning()
+    == DriftWarning { too_low: [], too_high: [99.5] }
 
-  recovered = tracker_of(burst + draw(:uniform, 20_000, 2))
+  named: List<F64> = each([50.0, 99.0], [50.0, 99.0, 99.5])
+  recovered = tracker_of(burst + draw(:uniform, 20_000, 2), named)
   expect recovered.estimate(99.5) < 1.01 and recovered.warning() is none
 }
 

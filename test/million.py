@@ -15,7 +15,7 @@ print(report, f"{numbers_per_tracker:.1f} numbers per tracker")
 assert status == 0
 assert report["readings"] == 100_000_000
 assert report["warnings"] == 0
-assert numbers_per_tracker <= 48
+assert numbers_per_tracker <= 40
 
 # The exact percentiles of 100 such readings are off by about 4 and 1.2, by chance alone.
 assert report["mean error of p50"] <= 4.5
