@@ -403,6 +403,31 @@ test "whatever outliers came before, a percentile that the readings leave behind
   }
 }
 
+// A gauge that holds each value for so many readings.
+fn gauge(runs: [(F64, Int)]) -> List<F64> {
+  runs.flat_map(((value, count)) => List.filled(count, value))
+}
+
+test "a spike doesn't hide a shift up between two flat levels" {
+  tracker = tracker_of(gauge([(20.0, 1000), (30_000.0, 1), (60.0, 100)]))
+  expect tracker.estimate(50.0).to_fixed(2) == "22.28"
+  expect tracker.warning() is some(warning) and warning.too_low.has(50.0)
+}
+
+test "a spike that repeats doesn't hide a shift down" {
+  tracker = tracker_of(gauge([(20.0, 1000), (30_000.0, 5), (5.0, 100)]))
+  expect tracker.warning() is some(warning) and warning.too_high.has(50.0)
+}
+
+test "a spike down doesn't hide a shift up" {
+  tracker = tracker_of(gauge([(0.0, 1000), (-1000.0, 1), (10.0, 100)]))
+  expect tracker.warning() is some(warning) and warning.too_low.has(50.0)
+}
+
+test "a spike with no shift never warns" {
+  expect first_warning(gauge([(20.0, 1000), (30_000.0, 1), (20.0, 1000)])) is none
+}
+
 test "warnings don't depend on the readings' unit, or on where their zero is" {
   (scale, zero) = each((1e-300, 0.0), (1e307, 0.0), (1.0, 1000.0), (1.0, -1000.0))
   var plain = tracker_of([]), converted = tracker_of([])
