@@ -403,8 +403,10 @@ test "whatever outliers came before, a percentile that the readings leave behind
   }
 }
 
+type Run = Int where 1 <= it <= 1000
+
 // A gauge that holds each value for so many readings.
-fn gauge(runs: [(F64, Int)]) -> List<F64> {
+fn gauge(runs: [(F64, Run)]) -> List<F64> {
   runs.flat_map(((value, count)) => List.filled(count, value))
 }
 
@@ -422,6 +424,45 @@ test "a spike that repeats doesn't hide a shift down" {
 test "a spike down doesn't hide a shift up" {
   tracker = tracker_of(gauge([(0.0, 1000), (-1000.0, 1), (10.0, 100)]))
   expect tracker.warning() is some(warning) and warning.too_low.has(50.0)
+}
+
+// Adds 100 readings of a new level. If p50 stays nearer the old one, the warning has to name it.
+fn expect_shift_noticed(take tracker: Tracker, from: F64, to: F64) {
+  halfway = from / 2.0 + to / 2.0
+  for _ in 0..100 {
+    tracker.add(to)
+    median = tracker.estimate(50.0)
+    if not (from < to and median < halfway or from > to and median > halfway) { return }
+  }
+
+  expect tracker.warning() is some(warning)
+    and (if from < to { warning.too_low } else { warning.too_high }).has(50.0)
+}
+
+test "no spike of one value hides a shift between flat levels" (
+  tenths: List<Tenths>,
+  levels: (Reading, Reading),
+  spike: Reading,
+  held: Run,
+  repeats: Run,
+) {
+  [from, to, peak] = finite_values([levels.0, levels.1, spike]) else return
+  readings = gauge([(from, held), (peak, each(1, 5, repeats))])
+  expect_shift_noticed(tracker_of(readings, as_percents([500] + tenths.first_items(6))), from, to)
+}
+
+test "whatever came before the old level, a spike doesn't hide the shift" (
+  earlier: List<(Reading, Run)>,
+  from: i8,
+  to: i8,
+  spike: Reading,
+  repeats: Run,
+) {
+  peak = if spike.value().is_finite() { spike.value() } else { return }
+  runs = earlier.first_items(4).map(((reading, count)) => (reading.value(), count))
+  history = gauge(runs.filter(run => run.0.is_finite()))
+  readings = history + gauge([(F64(from), 1000), (peak, each(1, 5, repeats))])
+  expect_shift_noticed(tracker_of(readings), F64(from), F64(to))
 }
 
 test "a spike with no shift never warns" {
