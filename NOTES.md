@@ -12,6 +12,8 @@ There are none.
 6. A tracker never grows past its markers, however many readings it gets. One of p50 and p99 stays within 40 numbers.
 7. A reading that's refused changes nothing, and no finite reading is refused.
 8. A warning never lists a percentile that wasn't named, apart from 50 when none was named between 0 and 100.
+9. If p50 is tracked, and stays nearer an old flat level through 100 readings of a new one, the warning names it, however large the one spike between them was.
+10. A steady stream of two values never warns.
 
 ## Other rules
 - A marker lags when readings keep landing on one side of it far more often than its rank allows. Lag in rank says nothing, since P-squared keeps a marker near its ideal rank however far a stream drifts.
@@ -23,5 +25,6 @@ There are none.
 - A curve that would land exactly on a neighbor is replaced too. That goes by its height after rounding.
 - A reading that ties with an inner marker counts as above it, as in the paper.
 - A bin counts the reading at its upper edge, and the first bin counts the minimum as well.
-- A reading is no evidence of lag if it's within a tolerance of the marker. That's a twentieth of the latest change from one reading to the next, but each change can widen it by half at most. It keeps streams of whole numbers from warning. It hides a drift that's smaller than that, as when a stream of one value jumps to an outlier, and from there straight to another value that never changes.
+- A reading is no evidence of lag if it's within a tolerance of the marker. That's a twentieth of the latest change from one reading to the next, but each change can widen it by half at most. It keeps streams of whole numbers from warning. It hides a drift that's smaller than that.
+- On reaching a new flat level, the tolerance narrows to a twentieth of the distance from each of the last two flat levels, unless that distance is 0. So two long spikes of nearly the same height can leave it narrow enough for a steady gauge to warn.
 - A warning ends by itself once the named markers fit the readings again. The further out in a tail a marker is, the longer that takes.

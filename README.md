@@ -36,7 +36,7 @@ demo/main.stet is a longer example, with a stream that drifts.
 
 Before the first reading, the count is 0 and the other results are none or empty.
 
-A layout of n percentiles has 2n + 3 markers: one for each, one at each end, and one halfway between each two of those. A median and a 99th percentile take 280 bytes a tracker, or 35 numbers. bench/main.stet gave a million such trackers a thousand readings each, at about 55 ns a reading.
+A layout of n percentiles has 2n + 3 markers: one for each, one at each end, and one halfway between each two of those. A median and a 99th percentile take 304 bytes a tracker, or 38 numbers. bench/main.stet gave a million such trackers a thousand readings each, at about 55 ns a reading.
 
 ## How far to trust it
 P-squared has no error bound. On the smooth, steady streams of 20,000 readings in the tests, the estimates are within a fifth of a percentile. It does worse on these:
@@ -74,6 +74,11 @@ When a long normal stream shifts by one standard deviation, it nearly always war
 | 1,000 | 999 | 1,000 |
 | 5,000 | 1,000 | 1,000 |
 
+### A shift between flat levels
+Say a gauge holds one value, spikes, and then holds another. If you track p50, and it stays nearer the old level through 100 readings of the new one, the warning names it. The spike can be of any size, and its value can repeat. A flat level is ten equal readings in a row, or the stream's first value. There are two limits:
+- **A spike of several different values can still hide the shift,** if two or more of them are held long enough to be flat levels themselves.
+- A layout of a dozen or more percentiles can miss a shift early in a stream, while its markers are still spreading out. There's never a warning while `is_exact()` is true.
+
 ### One wild outlier
 **Don't count on `warning()` to tell you of one.** These streams are lognormal (median 20, sigma 0.5), with one reading of 30,000 halfway. The short ones have the worst estimates, and none is warning at the end. A larger outlier does more harm for longer, so cap your readings first if they can be wild.
 
@@ -109,5 +114,5 @@ These hold for every stream of floats, rounding and overflow included.
 ## What's only tested
 - That the layout's percentiles never fall, with a marker halfway between each two, so that it has all 2n + 3.
 - That the curve's formula is the paper's. It's compared with the paper's worked example, and `add` is compared with a plain version of its method, on many layouts and with readings that tie with markers.
-- The rest of the warning. Its evidence is compared with a plain version, it's tried after outliers of any size, and its rates are measured above.
+- The rest of the warning. Its evidence is compared with a plain version, it's tried after outliers and spikes of any size, and its rates are measured above.
 - Accuracy, and the memory that a million trackers take.

@@ -10,11 +10,16 @@ const enough_evidence = 20.0
 // Without a ceiling, a warning would outlast a long drift by about as long again.
 const most_evidence = 2.0 * enough_evidence
 
-// The widest that the tolerance can be, as a share of the latest change in the readings.
+// The widest that the tolerance can be, as a share of the latest change in the readings, or of a
+// shift between flat levels.
 const tolerance_share = 0.05
 
 // The most that one change in the readings can multiply the tolerance by.
 const tolerance_growth = 1.5
+
+// A value is a flat level once it has come this many times in a row. With fewer, brief spikes of
+// nearly the same height would look like a small shift, and a steady stream would warn.
+const flat_run = 10
 
 // The evidence so far that a marker is too low, and that it's too high.
 pub type Lag { pub readonly too_low: F64, pub readonly too_high: F64 }
@@ -42,13 +47,56 @@ fn weigh(evidence: F64, landed_there: Bool, fair_share: F64) -> F64 {
   (evidence + weight).clamp(0.0, most_evidence)
 }
 
-// Updates the tolerance, which is 0 until the readings first change. Where they repeat, as whole
-// numbers do, a marker closes in on a value without ever reaching it. With no tolerance, every
-// reading of that value would count against the marker, and a steady stream would warn.
-//
-// It follows the smaller changes from one reading to the next. A mean wouldn't do, since an outlier
-// would widen it enough to hide a drift, and a long run of one value would shrink it to nothing.
-pub fn next_tolerance(tolerance: F64, previous: F64, reading: F64) -> F64 {
+// How far from a marker a reading has to land to count as evidence that it lags. Where readings
+// repeat, as whole numbers do, a marker closes in on a value without ever reaching it. With no
+// tolerance, every reading of that value would count against the marker, and a steady stream would
+// warn.
+pub type Tolerance {
+  // It's 0 until the readings first change.
+  pub readonly width: F64,
+  pub readonly latest: F64,
+  // How many times in a row the latest reading has come, up to `flat_run`.
+  run: Size,
+  // The last two flat levels. A spike that's held long enough is one too, so it takes two to see
+  // past it.
+  level: F64,
+  earlier_level: F64,
+}
+  claim @width >= 0.0
+  claim @latest.is_finite() and @level.is_finite() and @earlier_level.is_finite()
+  claim 1 <= @run <= flat_run
+  claim if @run == flat_run { @level == @latest }
+
+// The first reading counts as a flat level, since the stream may have been there for a long time.
+pub fn Tolerance.new(first: F64) -> Tolerance {
+  proved require first.is_finite()
+
+  Tolerance { width: 0.0, latest: first, run: 1, level: first, earlier_level: first }
+}
+
+// Takes in a later reading. A flat level has no changes of its own to narrow the tolerance, so its
+// distance from the last two levels does that, whatever came between them.
+pub fn Tolerance.after(self, reading: F64) -> Tolerance {
+  proved require reading.is_finite()
+
+  run = if reading == @latest { min(@run + 1, flat_run) } else { 1 }
+  var width = next_tolerance(@width, @latest, reading)
+  if run < flat_run or reading == @level {
+    return Tolerance { ..self, width, latest: reading, run }
+  }
+
+  width = min(width, (reading - @level).abs() * tolerance_share)
+  if reading != @earlier_level {
+    width = min(width, (reading - @earlier_level).abs() * tolerance_share)
+  }
+
+  Tolerance { width, latest: reading, run, level: reading, earlier_level: @level }
+}
+
+// The tolerance follows the smaller changes from one reading to the next. A mean wouldn't do, since
+// an outlier would widen it enough to hide a drift, and a long run of one value would shrink it to
+// nothing.
+fn next_tolerance(tolerance: F64, previous: F64, reading: F64) -> F64 {
   if reading == previous { return tolerance }
 
   // Each is scaled first, since their plain difference could overflow.

@@ -39,3 +39,36 @@ test "the tolerance narrows at once, widens by half at most, and ignores a repea
   expect next_tolerance(100.0, 10.0, 1e9) == 150.0
   expect next_tolerance(100.0, 10.0, 10.0) == 100.0
 }
+
+// The width after each value has been held for so many readings, from a first reading of 20.
+fn width_after(runs: [(F64, Int)]) -> F64 {
+  var tolerance = Tolerance.new(20.0)
+  for (value, count) in runs {
+    for _ in 0..count { tolerance = tolerance.after(value) }
+  }
+
+  tolerance.width
+}
+
+test "the tenth reading of a new level narrows the tolerance to a twentieth of the shift" {
+  spike = (2020.0, each(1, 9, 10, 500))
+  expect width_after([spike, (60.0, 9)]) == 98.0
+  expect width_after([spike, (60.0, 10)]) == 2.0
+}
+
+test "going back to a level is no shift" {
+  expect width_after([(2020.0, each(1, 10)), (20.0, 50)]) == 100.0
+}
+
+type Count = Int where 1 <= it <= 25
+
+test "however two values are mixed, the tolerance stays a twentieth of their gap" (
+  counts: List<Count>,
+) {
+  var runs: List<(F64, Int)> = [(60.0, 1)]
+  for at, count in counts {
+    runs.push((if at % 2 == 0 { 20.0 } else { 60.0 }, count))
+  }
+
+  expect width_after(runs) == 2.0
+}

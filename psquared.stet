@@ -9,7 +9,7 @@ pub module
 
 must only panic explicitly
 
-import ./lag
+import ./lag { Lag, Tolerance }
 import ./layout
 import ./markers {
   Marker, adjust, agrees_with, count_in, has_every_rank, height_at, height_rises_with_rank, heights,
@@ -47,18 +47,17 @@ DriftWarning is Shown {
 pub type Tracker {
   layout: Layout,
   markers: List<Marker> = [],
-  // How far from a marker a reading has to land to count as evidence that it lags.
-  tolerance: F64 = 0.0,
-  // The tolerance follows the change from this reading to the next.
-  latest: F64 = 0.0,
+  // The first reading starts this afresh.
+  tolerance: Tolerance = Tolerance.new(0.0),
   // Every reading so far. It's there for the claims to speak of, and is never stored.
   readings: ProofOnly<List<F64>> = proof_only([]),
 }
   claim in_order(@markers)
   claim @markers.size == min(@readings.size, @layout.marker_count())
   claim if @readings.size > 0 { has_exact_ends(@markers, @readings) }
-  claim if @readings.last() is some(last) { identical(@latest, last) and last.is_finite() }
-  claim @tolerance >= 0.0
+  claim if @readings.last() is some(last) {
+    identical(@tolerance.latest, last) and last.is_finite()
+  }
 
   // Until the readings outnumber the markers, the markers are those readings, sorted.
   claim if @readings.size <= @layout.marker_count() {
@@ -87,17 +86,13 @@ pub fn Tracker.add(edit self, reading: F64) fails NotFinite {
 
   // However wild the earlier readings were, two close ones in a row leave a narrow tolerance.
   claim if succeeds and (old @readings).last() is some(previous) and reading != previous {
-    @tolerance <= (reading * 0.05 - previous * 0.05).abs()
+    @tolerance.width <= (reading * 0.05 - previous * 0.05).abs()
   }
 
   if not reading.is_finite() { fail NotFinite { reading } }
 
   count = @count()
-  if count > 0 {
-    @tolerance = lag.next_tolerance(@tolerance, @latest, reading)
-  }
-
-  @latest = reading
+  @tolerance = if count == 0 { Tolerance.new(reading) } else { @tolerance.after(reading) }
 
   unused = @layout.marker_count() - @markers.size
   if unused > 0 {
@@ -105,7 +100,7 @@ pub fn Tracker.add(edit self, reading: F64) fails NotFinite {
     @markers.reserve(unused)
     insert(edit @markers, reading)
   } else {
-    watch_for_lag(edit @markers, count, reading, @tolerance)
+    watch_for_lag(edit @markers, count, reading, @tolerance.width)
     count_in(edit @markers, reading)
     adjust(edit @markers, @layout.marker_percents())
   }
@@ -272,7 +267,7 @@ spec fn may_be_listed(listed: [F64], named: [F64]) -> Bool {
 }
 
 // A percentile is listed on just the sides where its marker has enough evidence against it.
-spec fn reports(result: DriftWarning?, percent: F64, evidence: lag.Lag) -> Bool {
+spec fn reports(result: DriftWarning?, percent: F64, evidence: Lag) -> Bool {
   warning = result else return not evidence.is_too_low() and not evidence.is_too_high()
   evidence.is_too_low() == (any listed in warning.too_low { listed == percent })
     and evidence.is_too_high() == (any listed in warning.too_high { listed == percent })

@@ -465,8 +465,26 @@ test "whatever came before the old level, a spike doesn't hide the shift" (
   expect_shift_noticed(tracker_of(readings), F64(from), F64(to))
 }
 
+test "a shift of the smallest float is noticed too" {
+  (from, to) = each((9, 10), (11, 12))
+  tiny = F64.from_bits(1)
+  tracker = tracker_of(gauge([(tiny * F64(from), 1000), (0.0, 1), (tiny * F64(to), 100)]))
+  expect tracker.warning() is some(warning) and warning.too_low.has(50.0)
+}
+
+test "a brief spike of several values doesn't hide a shift" {
+  spike = gauge([(30_000.0, 1), (50_000.0, 9), (40_000.0, 2)])
+  tracker = tracker_of(gauge([(20.0, 1000)]) + spike + gauge([(5.0, 100)]))
+  expect tracker.warning() is some(warning) and warning.too_high.has(50.0)
+}
+
+test "brief spikes of nearly the same height aren't taken for a shift" {
+  rounds = List.filled_by(30, n => gauge([(20.0, 200), (30_000.0 + F64(n % 3), 3)]))
+  expect first_warning(rounds.join([])) is none
+}
+
 test "a spike with no shift never warns" {
-  expect first_warning(gauge([(20.0, 1000), (30_000.0, 1), (20.0, 1000)])) is none
+  expect first_warning(gauge([(20.0, 1000), (30_000.0, each(1, 5, 10)), (20.0, 1000)])) is none
 }
 
 test "warnings don't depend on the readings' unit, or on where their zero is" {
@@ -514,7 +532,7 @@ test "in any layout, a reading is weighed against the markers as they stood befo
     })
 
     tolerance = limits.min() else panic("no readings")
-    expect (tracker.tolerance - tolerance).abs() <= 1e-9
+    expect (tracker.tolerance.width - tolerance).abs() <= 1e-9
 
     for at in 1..before.size - 1 {
       marker = before[at]
