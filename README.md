@@ -77,7 +77,7 @@ When a long normal stream shifts by one standard deviation, it nearly always war
 ### A shift between flat levels
 Say a gauge holds one value, spikes, and then holds another. If you track p50, and it stays nearer the old level through 100 readings of the new one, the warning names it. The spike can be of any size, and its value can repeat. A flat level is ten equal readings in a row, or the stream's first value. There are two limits:
 - **A spike of several different values can still hide the shift,** if two or more of them are held long enough to be flat levels themselves.
-- A layout of a dozen or more percentiles can miss a shift early in a stream, while its markers are still spreading out. There's never a warning while `is_exact()` is true.
+- A layout of more than a dozen percentiles can miss a shift early in a stream, while its markers are still spreading out. There's never a warning while `is_exact()` is true.
 
 ### One wild outlier
 **Don't count on `warning()` to tell you of one.** These streams are lognormal (median 20, sigma 0.5), with one reading of 30,000 halfway. The short ones have the worst estimates, and none is warning at the end. A larger outlier does more harm for longer, so cap your readings first if they can be wild.
@@ -108,6 +108,7 @@ These hold for every stream of floats, rounding and overflow included.
 - Each named percentile has a marker, and a tracker of n percentiles never has more than 2n + 3.
 - A warning lists just the named percentiles whose markers have enough evidence against them, in rising order, and once on that side. It never lists 0 or 100, or one that wasn't named, apart from 50 if none was named between them. If none has enough evidence, there's no warning.
 - Each time the readings change, the warning's tolerance is at most a twentieth of that change, however wild the earlier ones were. That the warning counts every reading further than that from a marker is only tested.
+- Ten readings of one level, any number of one spike and ten of another level leave that tolerance at most a twentieth of the shift, whatever came before. That the warning then names p50 is only tested.
 - Only a reading that isn't finite is refused, and it changes nothing.
 - No index or sum goes out of range, apart from the count of readings. That's checked at run time, and can reach 2^56.
 

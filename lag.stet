@@ -3,6 +3,8 @@
 // Ranks can't show that, since a marker keeps up with its ideal rank whatever the readings do. So
 // this looks at which side of the marker the readings land on, by a cumulative sum (CUSUM) test.
 
+part proofs/lag
+
 // The evidence that sets off a warning. It has to be so rare by chance that a million steady
 // streams seldom have a warning among them.
 const enough_evidence = 20.0

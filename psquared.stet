@@ -89,6 +89,11 @@ pub fn Tracker.add(edit self, reading: F64) fails NotFinite {
     @tolerance.width <= (reading * 0.05 - previous * 0.05).abs()
   }
 
+  // So what proofs/lag.stet shows of a tolerance holds for a tracker's.
+  claim if succeeds and @readings.size > 1 {
+    identical(@tolerance, (old @tolerance).after(reading))
+  }
+
   if not reading.is_finite() { fail NotFinite { reading } }
 
   count = @count()
