@@ -1,7 +1,9 @@
 # Notes
 
 ## Open questions about the spec
-There are none.
+Rules 9 and 10 each have a gap that only a change to how a marker is judged could close, and the owner has asked for that to stay as it is.
+- **May a random mix of two values warn now and then?** Rule 10 holds in the tests where one value comes at regular intervals, or is rare. But of 1,000 drawn streams with 35% ones among zeros, 5 warn for a while. Never warning on two values would also hide a real change in their mix.
+- **Need rule 9 hold early in a layout of more than a dozen percentiles?** No evidence is gathered until the readings outnumber the markers, and little until p50's marker has made its way to the middle. A shift in that time can be missed, with or without a spike.
 
 ## Rules that always hold
 1. Markers never fall out of order.

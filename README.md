@@ -44,24 +44,28 @@ P-squared has no error bound. On the smooth, steady streams of 20,000 readings i
 - **A wild outlier,** which can drag markers far off for a long time, often with no warning.
 - **A few values that repeat.** An estimate can fall between two of them.
 
-Each count below is out of 1,000 drawn streams, with p50 and p99 tracked. test/rates.stet measures these tables, and fails if they're out of date. They're samples, and not limits.
+Each count below is out of 1,000 drawn streams, with p50 and p99 tracked unless it says otherwise. test/rates.stet measures these tables, and fails if they're out of date. They're samples, and not limits.
 
 ### False warnings
-They're rare on most steady streams, but common where some readings are far larger than the rest. Those drag a named marker away from the other readings, and the warning can't tell that from drift.
+They're rare on most steady streams, but common where some readings are far larger than the rest. Those drag a named marker away from the other readings, and the warning can't tell that from drift. Most such warnings pass as the stream goes on.
 
-| A steady stream of 10,000 readings | Warned at some point |
-|-|-:|
-| Uniform | 0 |
-| Normal | 0 |
-| Exponential | 1 |
-| Small whole numbers | 2 |
-| Lognormal, sigma 1 | 1 |
-| Lognormal, sigma 3 | 4 |
-| Pareto, alpha 1 | 9 |
-| Cauchy | 7 |
-| 0, but 1 in 0.3% of readings | 0 |
-| About 0.1, but about 100 in 20% | 248 |
-| About 1, but 30,000 in 2% | 787 |
+| A steady stream of 10,000 readings | Warned at some point | Warning at the end |
+|-|-:|-:|
+| Uniform | 0 | 0 |
+| Normal | 0 | 0 |
+| Exponential | 1 | 0 |
+| Small whole numbers | 2 | 0 |
+| Lognormal, sigma 1 | 1 | 0 |
+| Lognormal, sigma 3 | 4 | 2 |
+| Pareto, alpha 1 | 9 | 2 |
+| Cauchy | 7 | 2 |
+| 0, but 1 in 0.3% of readings | 0 | 0 |
+| 0, but 1 in 35% | 5 | 0 |
+| About 0.1, but about 100 in 20% | 248 | 1 |
+| About 1, but 30,000 in 2% | 787 | 79 |
+
+### What wasn't named
+**The distribution, and a percentile that wasn't named, can be far off with no warning.** One test has 3,000 waits from 1 to 2, of which one in fifty is a timeout of 30,000. It ends with no warning, and with p50 and p99 right. But p74.5 is put at 32, and the bin's edge there at 22, where the truth is under 2.
 
 ### A shift
 When a long normal stream shifts by one standard deviation, it nearly always warns within 200 readings. An early shift is often missed, since the markers can still keep up with it.
@@ -73,6 +77,15 @@ When a long normal stream shifts by one standard deviation, it nearly always war
 | 300 | 958 | 948 |
 | 1,000 | 999 | 1,000 |
 | 5,000 | 1,000 | 1,000 |
+
+**A layout that names only a far tail is slow to notice a shift away from that tail.** Nearly every reading is meant to land below p99, so each one that does is little evidence. Name 50 too for a quick warning. Here 5,000 normal readings are followed by a shift down of one standard deviation.
+
+| Named | Warned within 200 | Within 10,000 | Typical readings until a warning |
+|-|-:|-:|-:|
+| p90 | 164 | 1,000 | 238 |
+| p99 | 0 | 1,000 | 2,126 |
+| p99.9 | 0 | 0 | over 10,000 |
+| p50 and p99 | 1,000 | 1,000 | 75 |
 
 ### A shift between flat levels
 Say a gauge holds one value, spikes, and then holds another. If you track p50, and it stays nearer the old level through 100 readings of the new one, the warning names it. The spike can be of any size, and its value can repeat. A flat level is ten equal readings in a row, or the stream's first value. There are two limits:

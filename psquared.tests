@@ -348,6 +348,10 @@ test "a steady service with timeouts doesn't warn of markers that weren't named"
   }
 
   expect tracker.estimates().map(it => it.value.to_fixed(2)) == ["1.53", "29977.43"]
+
+  // README.md gives this as its example of what goes without a warning.
+  expect tracker.estimate(74.5).to_fixed(0) == "32"
+  expect tracker.distribution()[2].high.to_fixed(0) == "22"
 }
 
 test "when that service slows down, the warning names the median alone" {

@@ -17,6 +17,7 @@ table Shape   | title: Str {
   pareto      | "Pareto, alpha 1"
   cauchy      | "Cauchy"
   errors      | "0, but 1 in 0.3% of readings"
+  coin        | "0, but 1 in 35%"
   cached      | "About 0.1, but about 100 in 20%"
   timeouts    | "About 1, but 30,000 in 2%"
 }
@@ -32,6 +33,7 @@ fn Shape.draw(self, edit rng: random.Rng) -> F64 {
     :pareto => 1.0 / (1.0 - rng.float())
     :cauchy => rng.normal() / rng.normal()
     :errors => if rng.chance(0.003) { 1.0 } else { 0.0 }
+    :coin => if rng.chance(0.35) { 1.0 } else { 0.0 }
     :cached => (0.3 * rng.normal()).exp() * if rng.chance(0.2) { 100.0 } else { 0.1 }
     :timeouts => if rng.chance(0.02) { 30_000.0 } else { (0.3 * rng.normal()).exp() }
   }
@@ -39,24 +41,26 @@ fn Shape.draw(self, edit rng: random.Rng) -> F64 {
 
 fn new_tracker() -> Tracker { Tracker.new(Layout.new([50.0, 99.0])) }
 
-// Adds up to `count` readings, and says whether there's a warning after any of them.
-fn warns_within(edit tracker: Tracker, count: Size, next_reading: fn() -> F64) -> Bool {
-  for _ in 0..count {
+// Adds up to `limit` readings, and says how many it took to set off a warning, if they did.
+fn readings_to_warn(edit tracker: Tracker, limit: Size, next_reading: fn() -> F64) -> Int? {
+  for count in 1..=limit {
     tracker.add(next_reading())
-    if tracker.warning() is not none { return true }
+    if tracker.warning() is not none { return count }
   }
 
-  false
+  none
 }
 
 fn false_warning_row(shape: Shape) -> Text {
-  var warned = 0
+  var warned = 0, warning = 0
   for seed in 0..streams {
     var rng = random.new(seed), tracker = new_tracker()
-    warned += Int(warns_within(edit tracker, 10_000, () => shape.draw(edit rng)))
+    warned += Int(readings_to_warn(edit tracker, 10_000, () => shape.draw(edit rng)) is not none)
+    while tracker.count() < 10_000 { tracker.add(shape.draw(edit rng)) }
+    warning += Int(tracker.warning() is not none)
   }
 
-  "| {shape.title} | {warned.with_commas()} |"
+  "| {shape.title} | {warned.with_commas()} | {warning.with_commas()} |"
 }
 
 // How many streams have no warning after `steady` readings, and get one soon after a shift. The
@@ -70,7 +74,7 @@ fn shifts_noticed(steady: Size, shift: F64, spike: F64 = 0.0) -> Int {
     }
 
     if tracker.warning() is none {
-      noticed += Int(warns_within(edit tracker, 200, () => rng.normal() + shift))
+      noticed += Int(readings_to_warn(edit tracker, 200, () => rng.normal() + shift) is not none)
     }
   }
 
@@ -81,6 +85,24 @@ fn shift_row(steady: Size) -> Text {
   up = shifts_noticed(steady, 1.0)
   down = shifts_noticed(steady, -1.0)
   "| {steady.with_commas()} | {up.with_commas()} | {down.with_commas()} |"
+}
+
+// How long a layout takes to warn, once 5,000 normal readings are followed by lower ones.
+fn slow_tail_row(named: [F64]) -> Text {
+  var delays = List<Int>()
+  for seed in 0..streams {
+    var rng = random.new(seed), tracker = Tracker.new(Layout.new(named))
+    for _ in 0..5000 { tracker.add(rng.normal()) }
+    if tracker.warning() is none
+        and readings_to_warn(edit tracker, 10_000, () => rng.normal() - 1.0) is some(delay) {
+      delays.push(delay)
+    }
+  }
+
+  title = named.map(percent => "p{percent}").join(" and ")
+  soon = delays.count(delay => delay <= 200)
+  typical = delays.sorted().get(streams / 2)?.with_commas() else "over 10,000"
+  "| {title} | {soon.with_commas()} | {delays.size.with_commas()} | {typical} |"
 }
 
 fn hidden_shift_row(spike: Int) -> Text {
@@ -113,6 +135,8 @@ fn main() -> u8 {
   var rows = List<Text>()
   for shape in Shape.all { rows.push(false_warning_row(shape)) }
   for steady in [20, 100, 300, 1000, 5000] { rows.push(shift_row(steady)) }
+  for tail in [90.0, 99.0, 99.9] { rows.push(slow_tail_row([tail])) }
+  rows.push(slow_tail_row([50.0, 99.0]))
   for size in [300, 1000, 3000, 10_000] { rows.push(outlier_row(size)) }
   for spike in [1000, 10_000, 100_000] { rows.push(hidden_shift_row(spike)) }
 
