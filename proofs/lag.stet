@@ -17,6 +17,8 @@ pub proof fn no_spike_hides_a_shift(
   claim shifted.width <= (to - from).abs() * 0.05
 
   flat = held(start, from, 10)
+
+  // The old level is reached, outlasts the spike, and narrows the tolerance at the new one.
   reaches_level(start, from, 10)
   remembers_level(flat, from, spike, repeats, to)
   reaches_level(held(flat, spike, repeats), to, 10)
