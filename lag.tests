@@ -72,3 +72,34 @@ test "however two values are mixed, the tolerance stays a twentieth of their gap
 
   expect width_after(runs) == 2.0
 }
+
+// The tolerance worked out from whole runs, with every flat level kept. It shares no code with
+// lag.stet, which it's there to check.
+fn plain_width(runs: [(F64, Int)]) -> F64 {
+  var width = F64.infinity(), previous = 20.0, levels: List<F64> = [20.0]
+  for (value, count) in runs {
+    width = min(1.5 * width, (value - previous).abs() / 20.0)
+    previous = value
+    if count < 10 or levels.last() == value { continue }
+
+    for level in levels.last_items(2) {
+      if level != value { width = min(width, (value - level).abs() / 20.0) }
+    }
+
+    levels.push(value)
+  }
+
+  width
+}
+
+type Pick = Int where 0 <= it <= 4
+
+test "on runs of a few values, the tolerance follows a plain version" (picks: List<(Pick, Count)>) {
+  values = [20.0, 21.0, 60.0, -1000.0, 30_000.0]
+  var runs = List<(F64, Int)>()
+  for (pick, count) in picks {
+    if values[pick] == (runs.last()?.0 else 20.0) { continue }
+    runs.push((values[pick], count))
+    expect (width_after(runs) - plain_width(runs)).abs() <= 1e-9
+  }
+}
