@@ -119,9 +119,9 @@ These hold for every stream of floats, rounding and overflow included.
 - Every estimate is read at its percentile's rank, off the straight line between the markers on either side. It lies between the minimum and the maximum, and a higher percentile never gets a lower one. `estimates()` gives the same values as `percentile()`.
 - The distribution's bins run from the minimum to the maximum with no gaps. There's one between each two markers, which counts the ranks between them, and those counts add up to the count.
 - Each named percentile has a marker, and a tracker of n percentiles never has more than 2n + 3.
-- A warning lists just the named percentiles whose markers have enough evidence against them, in rising order, and once on that side. It never lists 0 or 100, or one that wasn't named, apart from 50 if none was named between them. If none has enough evidence, there's no warning.
+- There's no warning while the percentiles are exact. After that, a warning lists just the named percentiles whose markers have enough evidence against them, in rising order, and once on that side. It never lists 0 or 100, or one that wasn't named, apart from 50 if none was named between them. If none has enough evidence, there's no warning.
 - Each time the readings change, the warning's tolerance is at most a twentieth of that change, however wild the earlier ones were. That the warning counts every reading further than that from a marker is only tested.
-- Ten readings of one level, any number of one spike and ten of another level leave that tolerance at most a twentieth of the shift, whatever came before. That the warning then names p50 is only tested.
+- At any point after the first reading, ten readings of one level, any number of one spike and ten of another level leave that tolerance at most a twentieth of the shift, whatever came before. That the warning then names p50 is only tested.
 - Only a reading that isn't finite is refused, and it changes nothing.
 - No index or sum goes out of range, apart from the count of readings. That's checked at run time, and can reach 2^56.
 

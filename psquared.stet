@@ -233,6 +233,7 @@ pub fn Tracker.warning(self) -> DriftWarning? {
       and may_be_listed(warning.too_high, @layout.named_percents())
   }
 
+  claim if @readings.size <= @layout.marker_count() { result is none }
   claim if @readings.size > @layout.marker_count() {
     every one in @layout.watched_markers() { reports(result, one.percent, @markers[one.at].lag) }
   }
