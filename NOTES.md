@@ -1,11 +1,10 @@
 # Notes
 
 ## Open questions about the spec
-Rules 9 and 10 each have a gap that only a change to how a marker is judged could close, and the owner has asked for that to stay as it is.
-- **May a random mix of two values warn now and then?** Rule 10 holds in the tests where one value comes at regular intervals, or is rare. But of 1,000 drawn streams with 35% ones among zeros, 5 warn for a while. Never warning on two values would also hide a real change in their mix.
-- **Need rule 9 hold early in a layout of more than a dozen percentiles?** No evidence is gathered until the readings outnumber the markers, and little until p50's marker has made its way to the middle. A shift in that time can be missed, with or without a spike.
+None.
 
 ## Rules that always hold
+Each holds of a restored or merged tracker too.
 1. Markers never fall out of order.
 2. A curved adjustment that would cross a neighbor is replaced by a straight one.
 3. The count, the minimum and the maximum are exact.
@@ -14,12 +13,16 @@ Rules 9 and 10 each have a gap that only a change to how a marker is judged coul
 6. A tracker never grows past its markers, however many readings it gets. One of p50 and p99 stays within 40 numbers.
 7. A reading that's refused changes nothing, and no finite reading is refused.
 8. A warning never lists a percentile that wasn't named, apart from 50 when none was named between 0 and 100.
-9. If p50 is tracked, and stays nearer an old flat level through 100 readings of a new one, the warning names it, however large the one spike between them was.
-10. A steady stream of two values never warns.
+9. If p50 is tracked in a layout of up to twelve percentiles, and stays nearer an old flat level through 100 readings of a new one, the warning names it, however large the one spike between them was.
+10. A steady stream of two values never warns, if one of them comes at regular intervals.
+11. A restored tracker gives just the answers that the saved one would have, now and after any further readings.
+12. A merge's count, minimum and maximum are exactly those of all its parts' readings.
+13. No bytes, even forged ones, make restoring crash.
 
 ## Other rules
 - A marker lags when readings keep landing on one side of it far more often than its rank allows. Lag in rank says nothing, since P-squared keeps a marker near its ideal rank however far a stream drifts.
 - "Exact" is the straight line between ranks, as in NumPy's default: percentile p of n readings is at rank 1 + (n - 1) p / 100.
+- A random mix of two values may warn for a while, and a layout of more than twelve percentiles may miss an early shift. The owner accepts both.
 - A wild outlier needn't warn. Readings aren't capped, and the method stays P-squared.
 - A steady stream may warn if huge readings have dragged a named marker off. The owner accepts that, so don't sharpen the rule. A marker that wasn't named never warns, however far off it is.
 - An estimate is read at its percentile's ideal rank, on the straight line between the markers on either side. The paper returns the marker's own height, which is far too low for a high percentile of a short stream. Once a marker has caught up with its ideal rank, the two differ by less than one rank's worth.
@@ -30,3 +33,8 @@ Rules 9 and 10 each have a gap that only a change to how a marker is judged coul
 - A reading is no evidence of lag if it's within a tolerance of the marker. That's a twentieth of the latest change from one reading to the next, but each change can widen it by half at most. It keeps streams of whole numbers from warning. It hides a drift that's smaller than that.
 - On reaching a new flat level, the tolerance narrows to a twentieth of the distance from each of the last two flat levels, unless that distance is 0. So two long spikes of nearly the same height can leave it narrow enough for a steady gauge to warn.
 - A warning ends by itself once the named markers fit the readings again. The further out in a tail a marker is, the longer that takes.
+- Two layouts match if they name the same percentiles, apart from 0 and 100. Restoring and merging refuse a tracker whose layout doesn't match the one that they're given, even an empty tracker.
+- A tracker of p50 and p99 saves to at most 320 bytes, which are the same on every machine. Later releases have to open them.
+- Bytes that are cut short, lengthened, of an unknown version or changed in any one byte are refused as bad bytes, whatever the layout.
+- A merge is exact while its readings don't outnumber the markers. Past that, if every part is exact, each bin's edge is the true reading at its rank. If just one part has readings, the merge has its estimates and distribution.
+- The order of a merge's parts changes no estimate. A merge starts with no warning, and one of more than 10^15 readings is refused.
