@@ -41,6 +41,8 @@ pub fn Lag.is_too_low(self) -> Bool { @too_low >= enough_evidence }
 
 pub fn Lag.is_too_high(self) -> Bool { @too_high >= enough_evidence }
 
+pub spec fn Lag.is_clear(self) -> Bool { @too_low == 0.0 and @too_high == 0.0 }
+
 // Updates the evidence that one side of a marker gets more than its fair share of the readings. The
 // two weights cancel out when the odds of landing there are twice what's fair, so the evidence
 // builds up only while they're worse than that.

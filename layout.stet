@@ -28,6 +28,14 @@ BadPercentile is Shown {
   fn text(self) -> Text { "percentile {@percent} isn't between 0 and 100" }
 }
 
+pub data LayoutMismatch {}
+
+LayoutMismatch is Shown {
+  fn text(self) -> Text {
+    "the tracker's layout names other percentiles than the one given"
+  }
+}
+
 // Lays out markers for percentiles from 0 to 100, so the median is 50 and not 0.5. They may come in
 // any order, and may repeat. There's a marker for each, one for the minimum, one for the maximum,
 // and one halfway between each two of those.
@@ -92,6 +100,11 @@ pub fn Layout.marker_count(self) -> Size { @percents.marked.size }
 // The markers of the named percentiles, in rising order. That leaves out 0 and 100, which are
 // exact. If no other was named, it's the middle marker.
 internal fn Layout.watched_markers(self) -> [Watched] { @percents.watched }
+
+// Whether a layout with these markers names the same percentiles, apart from 0 and 100.
+internal fn Layout.matches(self, marker_percents: [F64]) -> Bool {
+  @percents.marked == marker_percents
+}
 
 spec fn is_watched(percent: F64, named: [F64]) -> Bool {
   names_only_ends = every other in named { other == 0.0 or other == 100.0 }

@@ -9,6 +9,8 @@ pub module
 
 must only panic explicitly
 
+part merging
+
 import ./lag { Lag, Tolerance }
 import ./layout
 import ./markers {
@@ -16,9 +18,11 @@ import ./markers {
   ideal_rank, in_order, insert, is_interpolated, is_on_line, moved_by_method, rank_of_percentile,
   watch_for_lag,
 }
+import ./pooling { count_up_to, place_markers }
 
 pub type Layout = layout.Layout
 pub type BadPercentile = layout.BadPercentile
+pub type LayoutMismatch = layout.LayoutMismatch
 
 pub data NotFinite { reading: F64 }
 
@@ -55,9 +59,6 @@ pub type Tracker {
   claim in_order(@markers)
   claim @markers.size == min(@readings.size, @layout.marker_count())
   claim if @readings.size > 0 { has_exact_ends(@markers, @readings) }
-  claim if @readings.last() is some(last) {
-    identical(@tolerance.latest, last) and last.is_finite()
-  }
 
   // Until the readings outnumber the markers, the markers are those readings, sorted.
   claim if @readings.size <= @layout.marker_count() {
@@ -85,7 +86,9 @@ pub fn Tracker.add(edit self, reading: F64) fails NotFinite {
   }
 
   // However wild the earlier readings were, two close ones in a row leave a narrow tolerance.
-  claim if succeeds and (old @readings).last() is some(previous) and reading != previous {
+  spec previous = old @tolerance.latest
+  claim if succeeds { identical(@tolerance.latest, reading) }
+  claim if succeeds and @readings.size > 1 and reading != previous {
     @tolerance.width <= (reading * 0.05 - previous * 0.05).abs()
   }
 

@@ -1,0 +1,154 @@
+import random
+
+fn usual_layout() -> Layout { Layout.new([50.0, 99.0]) }
+
+// Deals the readings out to trackers, `size` in a row to each.
+fn parts_of(readings: [F64], size: Size, named: [F64] = [50.0, 99.0]) -> List<Tracker> {
+  readings.chunks(size).map(chunk => tracker_of(chunk, named))
+}
+
+fn Tracker.is_within(self, percent: F64, share: F64, of: F64) -> Bool {
+  (@estimate(percent) - of).abs() <= share * of
+}
+
+test "a merge is exact until its readings outnumber the markers" {
+  parts = [tracker_of([12.0, 7.0, 31.0]), tracker_of([]), tracker_of([9.0, 15.0])]
+  five = Tracker.merge(usual_layout(), parts)
+  expect five.is_exact() and five.count() == 5
+  expect five.estimate(50.0) == 12.0 and five.estimate(99.0).is_near(30.36, 1e-12)
+
+  eight = Tracker.merge(usual_layout(), [five, tracker_of([40.0, 1.0, 20.0])])
+  expect not eight.is_exact() and eight.count() == 8
+  expect eight.minimum() == 1.0 and eight.maximum() == 40.0
+}
+
+test "no parts, or only empty ones, give an empty tracker" {
+  var merged = Tracker.merge(usual_layout(), List.filled(each(0, 3), tracker_of([])))
+  expect merged.count() == 0 and merged.estimates().is_empty()
+  merged.add(4.0)
+  expect merged.estimate(50.0) == 4.0
+}
+
+test "a lone part with readings keeps its estimates and distribution, but not its warning" {
+  only = tracker_of(List.filled_by(each(1, 7, 8, 5000), n => F64(n * n)))
+  merged = Tracker.merge(usual_layout(), [tracker_of([]), only, tracker_of([])])
+  expect merged.estimates() == only.estimates() and merged.distribution() == only.distribution()
+  expect merged.warning() is none and (only.warning() is none) == (only.count() < 5000)
+}
+
+test "a merge refuses a part whose layout doesn't match, even an empty one" {
+  other = tracker_of(draw(:uniform, each(0, 1000), 1), named: [50.0, 95.0])
+  expect Tracker.merge(usual_layout(), [tracker_of([1.0]), other]) fails LayoutMismatch {}
+}
+
+test "a merge reports by the layout that it was given" {
+  parts = parts_of(draw(:uniform, 1000, 1), each(500, 1000))
+  merged = Tracker.merge(Layout.new([99.0, 50.0, 50.0, 100.0]), parts)
+  expect merged.estimates().map(it => it.percent) == [99.0, 50.0, 50.0, 100.0]
+}
+
+fn expect_true_edges(merged: Tracker, readings: [F64]) {
+  rising = readings.sorted()
+  var rank = 0
+  for bin in merged.distribution() {
+    rank += bin.count
+    expect bin.high == rising[rank - 1]
+  }
+
+  expect rank == readings.size
+}
+
+test "200 exact parts of squares merge to true edges" {
+  squares = List.filled_by(1000, at => F64(at / 5 + 1 + 200 * (at % 5)).powi(2))
+  merged = Tracker.merge(usual_layout(), parts_of(squares, 5))
+  expect_true_edges(merged, squares)
+  expect merged.is_within(50.0, 0.01, of: 250_500.5)
+  expect merged.is_within(99.0, 0.01, of: 980_119.81)
+}
+
+test "in any layout, exact parts of any floats merge to true edges" (
+  tenths: List<Tenths>,
+  streams: List<List<Reading>>,
+) {
+  named = as_percents(tenths.first_items(6))
+  layout = Layout.new(named)
+  lists = streams.map(stream => copy finite_values(stream).first_items(layout.marker_count()))
+  merged = Tracker.merge(layout, lists.map(list => tracker_of(list, named)))
+
+  readings = lists.join([])
+  expect_true_edges(merged, readings)
+  expect merged.is_exact() == (readings.size <= layout.marker_count())
+  if merged.is_exact() { expect merged.markers == tracker_of(readings, named).markers }
+}
+
+test "edges are true among the smallest floats, on both sides of zero" (steps: List<Step>) {
+  readings = (steps + [0; 8]).map(step => F64.from_bits(1) * F64(step / 2).copysign(F64(step)))
+  expect_true_edges(Tracker.merge(usual_layout(), parts_of(readings, 3)), readings)
+}
+
+type Step = Int where -8 <= it <= 8
+
+test "whatever the parts, a merge has exact ends and rising estimates, in any order" (
+  tenths: List<Tenths>,
+  streams: List<List<Reading>>,
+  seed: u16,
+) {
+  named = as_percents(tenths.first_items(3))
+  lists = streams.first_items(8).map(stream => finite_values(stream + stream.reversed()))
+  var parts = lists.map(list => tracker_of(list, named))
+  merged = Tracker.merge(Layout.new(named), parts)
+
+  readings = lists.join([])
+  expect merged.count() == readings.size and merged.warning() is none
+  expect merged.minimum() == readings.min() and merged.percentile(0.0) == readings.min()
+  expect merged.maximum() == readings.max() and merged.percentile(100.0) == readings.max()
+  if not readings.is_empty() {
+    for whole in 0..100 {
+      expect merged.estimate(F64(whole)) <= merged.estimate(F64(whole + 1))
+    }
+  }
+
+  var rng = random.new(seed)
+  rng.shuffle(edit parts)
+  expect Tracker.merge(Layout.new(named), parts).distribution() == merged.distribution()
+}
+
+fn Tracker.doubled(self, times: Size) -> Tracker {
+  var tracker = self
+  for _ in 0..times { tracker = Tracker.merge(usual_layout(), [tracker, tracker]) }
+  tracker
+}
+
+test "a tracker can be merged with itself 49 times, but not 50" {
+  huge = tracker_of([3.0]).doubled(49)
+  expect huge.count() == 562_949_953_421_312
+  expect huge.estimates().map(it => it.value) == [3.0, 3.0]
+  expect huge.doubled(1) fails TooManyReadings {}
+}
+
+// A tracker of 10^15 readings, which are 1 to 10 in equal shares.
+fn fullest_merge() -> Tracker {
+  var tracker = tracker_of(List.filled_by(10, n => F64(n + 1)))
+  for _ in 0..14 {
+    tracker = Tracker.merge(usual_layout(), List.filled(10, tracker))
+  }
+
+  tracker
+}
+
+test "a merge takes 10^15 readings and no more, even from one part" {
+  var full = fullest_merge()
+  expect full.count() == 1_000_000_000_000_000
+  expect Tracker.merge(usual_layout(), [full, tracker_of([1.0])]) fails TooManyReadings {}
+  expect Tracker.merge(usual_layout(), List.filled(10_000, full)) fails TooManyReadings {}
+
+  full.add(1.0)
+  expect Tracker.merge(usual_layout(), [full]) fails TooManyReadings {}
+}
+
+test "parts at opposite ends of the floats merge to real numbers" {
+  parts = parts_of(List.filled(100, -1e308) + List.filled(100, 1e308), each(100, 67))
+  merged = Tracker.merge(usual_layout(), parts)
+  for whole in 0..=100 { expect -1e308 <= merged.estimate(F64(whole)) <= 1e308 }
+  expect merged.distribution().sum(bin => bin.count) == 200
+}
