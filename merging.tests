@@ -152,3 +152,42 @@ test "parts at opposite ends of the floats merge to real numbers" {
   for whole in 0..=100 { expect -1e308 <= merged.estimate(F64(whole)) <= 1e308 }
   expect merged.distribution().sum(bin => bin.count) == 200
 }
+
+// The first of a fixed stream of exponential waits, whose mean is 20.
+fn waits(count: Size) -> List<F64> {
+  var state = 1
+  List.filled_by(count, _ => {
+    state = 48_271 * state % 2_147_483_647
+    -20.0 * (F64(state) / 2_147_483_647.0).ln()
+  })
+}
+
+expect waits(3).map(wait => wait.to_fixed(2)) == ["214.06", "49.29", "10.17"]
+
+// Twenty hosts, of which the first is ten times as slow as the others.
+fn fleet_with_slow_host() -> List<Tracker> {
+  var readings = waits(40_000)
+  for edit wait in readings[..2000] { wait *= 10.0 }
+  parts_of(readings, 2000)
+}
+
+test "a fleet's p99 shows its one slow host" {
+  hosts = fleet_with_slow_host()
+  fleet = Tracker.merge(usual_layout(), hosts)
+  expect fleet.count() == 40_000 and fleet.maximum()?.to_fixed(2) == "2140.60"
+  expect fleet.is_within(50.0, 0.1, of: 14.65) and fleet.is_within(99.0, 0.1, of: 334.42)
+  expect Tracker.merge(usual_layout(), hosts.reversed()).estimates() == fleet.estimates()
+}
+
+test "a merge of 100 like hosts is close, and takes more of their waits without a warning" {
+  readings = waits(60_000)
+  var fleet = Tracker.merge(usual_layout(), parts_of(readings[..30_000], 300))
+  expect fleet.is_within(50.0, 0.06, of: 13.83) and fleet.is_within(99.0, 0.06, of: 92.71)
+
+  for wait in readings[30_000..] {
+    fleet.add(wait)
+    expect fleet.warning() is none
+  }
+
+  expect fleet.is_within(50.0, 0.03, of: 13.90) and fleet.is_within(99.0, 0.03, of: 92.86)
+}

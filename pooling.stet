@@ -17,18 +17,41 @@ pub fn count_up_to(markers: [Marker], height: F64) -> Size {
 
   below = markers[next - 1]
   above = markers.get(next) else return below.rank
-  share = share_of_way(below.height, above.height, height)
+  share = bent(
+    share_of_way(below.height, above.height, height),
+    start_slope: slope_at(below, toward: above, away_from: markers.get(next - 2)),
+    end_slope: slope_at(above, toward: below, away_from: markers.get(next + 1)),
+  )
 
   // Rounding could count the reading at `above`, which is known to be higher.
   gap = above.rank - below.rank
   below.rank + (share * F64(gap)).to_int_clamped(0, gap - 1)
 }
 
-// How far a height is along the way from one height to another, from 0 to 1.
-fn share_of_way(from: F64, to: F64, height: F64) -> F64 {
+// Readings aren't spread evenly between two markers. In a long tail most are near the lower one, so
+// a straight line would put a merge's high percentiles far too high. This is Gregory and
+// Delbourgo's rational curve from 0 to 1, which keeps rising whatever the slopes at its ends are.
+fn bent(share: F64, start_slope: F64, end_slope: F64) -> F64 {
+  rest = 1.0 - share
+  before = share * (share + start_slope * rest)
+  after = rest * (rest + end_slope * share)
+  before / (before + after)
+}
+
+// How thickly the readings lie at a marker, as a multiple of their mean on the way to a neighbor.
+// It's judged from the gap on the marker's other side. If there's none, or its heights tie, it's 1.
+fn slope_at(marker: Marker, toward: Marker, away_from: Marker?) -> F64 {
+  behind = away_from else return 1.0
+  slope = share_of_way(F64(behind.rank), F64(toward.rank), F64(marker.rank))
+    / share_of_way(behind.height, toward.height, marker.height)
+  if slope.is_finite() { slope } else { 1.0 }
+}
+
+// How far a value is along the way from one number to another, from 0 to 1.
+fn share_of_way(from: F64, to: F64, value: F64) -> F64 {
   // Two huge heights of opposite signs can be further apart than a float can say.
   scale = if (to - from).is_finite() { 1.0 } else { 0.5 }
-  (height * scale - from * scale) / (to * scale - from * scale)
+  (value * scale - from * scale) / (to * scale - from * scale)
 }
 
 // A marker for each percentile of `count` readings, as near its ideal rank as its neighbors allow.
