@@ -97,6 +97,34 @@ pub fn Tolerance.after(self, reading: F64) -> Tolerance {
   Tolerance { width, latest: reading, run, level: reading, earlier_level: @level }
 }
 
+// The tolerance for a merge of streams. What they agree on is kept. Otherwise no stream's past is
+// the past of them all, so it takes the reading that they remember nearest to the median. That's
+// the level that a shift would leave p50 at. The median itself won't do, since it may be just off a
+// value that repeats, and that would look like a tiny change.
+pub fn Tolerance.merged(parts: [Tolerance], minimum: F64, median: F64, maximum: F64) -> Tolerance {
+  proved require parts.size > 0
+
+  remembered = parts.flat_map(part => [part.latest, part.level, part.earlier_level])
+  nearest = remembered.min_by(reading => ((reading - median).abs(), reading)) else never
+  latest = agreed(parts.map(part => part.latest)) else nearest
+  level = agreed(parts.map(part => part.level)) else nearest
+  earlier_level = agreed(parts.map(part => part.earlier_level)) else nearest
+  run = agreed(parts.map(part => (part.run, part.latest)))?.0 else 1
+
+  // A width of 0 only says that a stream hasn't changed yet. The streams may still differ.
+  var width = next_tolerance(0.0, minimum, maximum)
+  for part in parts {
+    if part.width > 0.0 { width = min(width, part.width) }
+  }
+
+  Tolerance { width, latest, run, level, earlier_level }
+}
+
+fn agreed<T: Equal + Copy>(values: [T]) -> T? {
+  first = try values.first()
+  if values.all(value => value == first) { first } else { none }
+}
+
 // The tolerance follows the smaller changes from one reading to the next. A mean wouldn't do, since
 // an outlier would widen it enough to hide a drift, and a long run of one value would shrink it to
 // nothing.

@@ -103,3 +103,25 @@ test "on runs of a few values, the tolerance follows a plain version" (picks: Li
     expect (width_after(runs) - plain_width(runs)).abs() <= 1e-9
   }
 }
+
+fn tolerance_of(first: F64, later: [F64]) -> Tolerance {
+  var tolerance = Tolerance.new(first)
+  for reading in later { tolerance = tolerance.after(reading) }
+  tolerance
+}
+
+test "tolerances that agree merge to the same, wherever the median is" {
+  one = tolerance_of(20.0, List.filled(10, 60.0) + List.filled(each(0, 1, 9), 5.0))
+  expect Tolerance.merged(List.filled(each(1, 3), one), 5.0, each(5.0, 20.0, 60.0), 60.0) == one
+}
+
+test "tolerances that differ keep the narrowest width, and the reading nearest the median" {
+  parts = [tolerance_of(20.0, [60.0]), tolerance_of(1000.0, [30.0]), tolerance_of(500.0, [])]
+  expect Tolerance.merged(parts, 20.0, 28.0, 1000.0)
+    == Tolerance { width: 2.0, latest: 30.0, run: 1, level: 30.0, earlier_level: 30.0 }
+}
+
+test "parts that never changed get a tolerance from the gap between them" {
+  expect Tolerance.merged([Tolerance.new(20.0), Tolerance.new(60.0)], 20.0, 20.0, 60.0).width == 2.0
+  expect Tolerance.merged([Tolerance.new(20.0), Tolerance.new(20.0)], 20.0, 20.0, 20.0).width == 0.0
+}

@@ -22,18 +22,20 @@ pub fn Tracker.merge(take layout: Layout, parts: [Tracker]) -> Tracker
   count = total_count(parts)
   if count == 0 { return Tracker.new(layout) }
 
+  (minimum, maximum) = ends(parts)
   markers = if count <= layout.marker_count() {
     sorted_readings(parts, layout.marker_count())
   } else if parts.first_where(part => part.count() == count) is some(only) {
     only.markers.map(marker => Marker { ..marker, lag: Lag.new() })
   } else {
-    (minimum, maximum) = ends(parts)
     place_markers(layout.marker_percents(), count, minimum, maximum, height => {
       parts.sum(part => count_up_to(part.markers, height))
     })
   }
 
-  tolerance = Tolerance.new(height_at(markers, ideal_rank(50.0, count)))
+  tolerances = parts.filter_map(part => if part.count() > 0 { part.tolerance } else { none })
+  median = height_at(markers, ideal_rank(50.0, count))
+  tolerance = Tolerance.merged(tolerances, minimum, median, maximum)
   Tracker { layout, markers, tolerance, readings: proof_only(all_readings(parts)) }
 }
 

@@ -191,3 +191,60 @@ test "a merge of 100 like hosts is close, and takes more of their waits without 
 
   expect fleet.is_within(50.0, 0.03, of: 13.90) and fleet.is_within(99.0, 0.03, of: 92.86)
 }
+
+test "a merge starts with no warning, leaves its parts theirs, and warns of later drift" {
+  parts = List.filled(2, tracker_of(List.filled_by(5000, n => F64(n))))
+  var merged = Tracker.merge(usual_layout(), parts)
+  expect merged.warning() is none and parts.all(part => part.warning() is not none)
+
+  for n in 5000..5200 { merged.add(F64(n)) }
+  expect merged.warning() is some(warning) and warning.too_low.has(50.0)
+}
+
+test "a spike just after a merge doesn't hide a shift" {
+  var merged = Tracker.merge(usual_layout(), parts_of(gauge([(20.0, 1000)]), 500))
+  for reading in gauge([(30_000.0, 1), (60.0, 100)]) { merged.add(reading) }
+  expect merged.warning() is some(warning) and warning.too_low.has(50.0)
+}
+
+test "no spike hides a shift, whether the merge comes before it, in it or after it" (
+  tenths: List<Tenths>,
+  levels: (Reading, Reading),
+  spike: Reading,
+  held: List<Run>,
+  repeats: (Run, Run),
+) {
+  [from, to, peak] = finite_values([levels.0, levels.1, spike]) else return
+  named = as_percents([500] + tenths.first_items(11))
+  (before, after) = each((0, 1), (0, repeats.1), (1, 0), (5, 5), (repeats.0, 0), repeats)
+
+  // Only the first host sees the spike before the merge.
+  var parts = held.first_items(3).map(count => tracker_of(gauge([(from, count)]), named))
+  if parts.is_empty() { return }
+  for _ in 0..before { parts[0].add(peak) }
+
+  var merged = Tracker.merge(Layout.new(named), parts)
+  for _ in 0..after { merged.add(peak) }
+  expect_shift_noticed(merged, from, to)
+}
+
+test "a host at another level doesn't make a merge forget the level of the rest" {
+  parts = [
+    tracker_of(gauge([(20.0, each(500, 1000)), (30_000.0, each(1, 10))])),
+    tracker_of(gauge([(each(1000.0, -1000.0, 21.0), each(1, 50))])),
+  ]
+
+  var merged =
+    Tracker.merge(usual_layout(), if each(true, false) { parts.reversed() } else { parts })
+  for _ in 0..each(0, 1, 10) { merged.add(30_000.0) }
+  expect_shift_noticed(merged, 20.0, 60.0)
+}
+
+test "a merge of steady whole numbers doesn't warn just because they repeat" {
+  readings = draw(:exponential, 30_000, each(1..=3)).map(wait => (3.0 * wait).floor())
+  var merged = Tracker.merge(usual_layout(), parts_of(readings[..20_000], each(5, 50, 2000)))
+  for reading in readings[20_000..] {
+    merged.add(reading)
+    expect merged.warning() is none
+  }
+}
