@@ -39,3 +39,4 @@ Each holds of a restored or merged tracker too.
 - A merge is exact while its readings don't outnumber the markers. Past that, if every part is exact, each bin's edge is the true reading at its rank. If just one part has readings, the merge has its estimates and distribution.
 - The order of a merge's parts changes no estimate. A merge starts with no warning, and one of more than 10^15 readings is refused.
 - A merge keeps the flat levels that its parts agree on. Where they differ, its old level is the reading that they remember nearest to its median. Its tolerance starts as the narrowest of theirs.
+- A part that has had just two values is counted exactly in a merge, as an exact part is. Rule 10 needs that.

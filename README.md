@@ -36,7 +36,7 @@ demo/main.stet is a longer example, with a stream that drifts.
 
 Before the first reading, the count is 0 and the other results are none or empty.
 
-A layout of n percentiles has 2n + 3 markers: one for each, one at each end, and one halfway between each two of those. A median and a 99th percentile take 304 bytes a tracker, or 38 numbers. bench/main.stet gave a million such trackers a thousand readings each, at about 55 ns a reading.
+A layout of n percentiles has 2n + 3 markers: one for each, one at each end, and one halfway between each two of those. A median and a 99th percentile take 312 bytes a tracker, or 39 numbers. bench/main.stet gave a million such trackers a thousand readings each, at about 55 ns a reading.
 
 ## How far to trust it
 P-squared has no error bound. On the smooth, steady streams of 20,000 readings in the tests, the estimates are within a fifth of a percentile. It does worse on these:

@@ -29,14 +29,15 @@ pub fn Tracker.merge(take layout: Layout, parts: [Tracker]) -> Tracker
     only.markers.map(marker => Marker { ..marker, lag: Lag.new() })
   } else {
     place_markers(layout.marker_percents(), count, minimum, maximum, height => {
-      parts.sum(part => count_up_to(part.markers, height))
+      parts.sum(part => part.readings_up_to(height))
     })
   }
 
   tolerances = parts.filter_map(part => if part.count() > 0 { part.tolerance } else { none })
   median = height_at(markers, ideal_rank(50.0, count))
   tolerance = Tolerance.merged(tolerances, minimum, median, maximum)
-  Tracker { layout, markers, tolerance, readings: proof_only(all_readings(parts)) }
+  at_minimum = merged_tally(parts, minimum, maximum)
+  Tracker { layout, markers, tolerance, at_minimum, readings: proof_only(all_readings(parts)) }
 }
 
 fn total_count(parts: [Tracker]) -> Size fails TooManyReadings {
@@ -58,6 +59,29 @@ fn ends(parts: [Tracker]) -> (F64, F64) {
   }
 
   (minimum, maximum)
+}
+
+// About how many readings are at or below a height. It's exact if the tracker is, or if it has had
+// just two values.
+fn Tracker.readings_up_to(self, height: F64) -> Size {
+  claim result <= @readings.size
+
+  if @at_minimum > 0 and @markers is [lowest, .., highest] {
+    if lowest.height <= height < highest.height { return @at_minimum }
+  }
+
+  count_up_to(@markers, height)
+}
+
+// How many of the parts' readings equal the minimum, or 0 if they have more than two values.
+fn merged_tally(parts: [Tracker], minimum: F64, maximum: F64) -> Size {
+  for part in parts {
+    for end in [part.minimum(), part.maximum()] {
+      if end is some(value) and (part.at_minimum == 0 or minimum < value < maximum) { return 0 }
+    }
+  }
+
+  parts.sum(part => part.readings_up_to(minimum))
 }
 
 // A marker for each reading of some exact parts, in a list that has room for a full row.

@@ -248,3 +248,66 @@ test "a merge of steady whole numbers doesn't warn just because they repeat" {
     expect merged.warning() is none
   }
 }
+
+// Each of 100 hosts takes a turn at the stream, and then their merge follows it.
+fn expect_steady_merge(usual: F64, rare: F64, period: Period, phase: Size, turn: Size) {
+  readings = List.filled_by(100 * turn + 10_000, at => {
+    if (at + phase) % period == 0 { rare } else { usual }
+  })
+
+  var merged = Tracker.merge(usual_layout(), parts_of(readings[..100 * turn], turn))
+  for reading in readings[100 * turn..] {
+    merged.add(reading)
+    expect merged.warning() is none
+  }
+}
+
+test "a merge of a steady stream of two values never warns, though its markers barely move" {
+  expect_steady_merge(0.0, 1.0, each(2, 3, 12, 30, 40, 50, 200, 250, 300), 1, each(10, 100, 300))
+}
+
+type Turn = Int where 1 <= it <= 300
+
+test "a merge of a steady stream of two values never warns, however rare one is" (
+  usual: i8,
+  rare: i8,
+  period: Period,
+  phase: u16,
+  turn: Turn,
+) {
+  expect_steady_merge(F64(usual), F64(rare), period, phase, turn)
+}
+
+type Value = Int where 0 <= it <= 2
+
+fn plain_tally(readings: [F64]) -> Int {
+  if Set.of(readings.map(reading => reading.bits())).size > 2 { return 0 }
+  minimum = readings.min()
+  readings.count(reading => reading == minimum)
+}
+
+test "readings at the minimum are tallied until a third value comes, across merges too" (
+  streams: List<List<(Value, Run)>>,
+  later: List<Value>,
+) {
+  most_runs = each(1, 2, 4)
+  lists = streams.first_items(4).map(runs => {
+    gauge(runs.first_items(most_runs).map(((value, count)) => (F64(value), count)))
+  })
+
+  parts = lists.map(list => tracker_of(list))
+  expect parts.map(part => part.at_minimum) == lists.map(list => plain_tally(list))
+
+  var merged = Tracker.merge(usual_layout(), parts), readings = lists.join([])
+  expect merged.at_minimum == plain_tally(readings)
+  filled = parts.filter(part => part.count() > 0)
+  if filled.size > 1 and filled.all(part => part.at_minimum > 0) {
+    expect_true_edges(merged, readings)
+  }
+
+  for value in later.first_items(5) {
+    merged.add(F64(value))
+    readings.push(F64(value))
+    expect merged.at_minimum == plain_tally(readings)
+  }
+}

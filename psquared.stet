@@ -53,12 +53,17 @@ pub type Tracker {
   markers: List<Marker> = [],
   // The first reading starts this afresh.
   tolerance: Tolerance = Tolerance.new(0.0),
+  // How many readings equal the minimum, or 0 once a third value has come. (An optional would take
+  // a 40th number.) It's only for a merge. Markers wander between two values, and a merge's would
+  // move too slowly to come back before they set off a warning.
+  at_minimum: Size = 0,
   // Every reading so far. It's there for the claims to speak of, and is never stored.
   readings: ProofOnly<List<F64>> = proof_only([]),
 }
   claim in_order(@markers)
   claim @markers.size == min(@readings.size, @layout.marker_count())
   claim if @readings.size > 0 { has_exact_ends(@markers, @readings) }
+  claim @at_minimum <= @readings.size
 
   // Until the readings outnumber the markers, the markers are those readings, sorted.
   claim if @readings.size <= @layout.marker_count() {
@@ -101,6 +106,7 @@ pub fn Tracker.add(edit self, reading: F64) fails NotFinite {
 
   count = @count()
   @tolerance = if count == 0 { Tolerance.new(reading) } else { @tolerance.after(reading) }
+  if count == 0 or @at_minimum > 0 { @at_minimum = tally_after(@at_minimum, @markers, reading) }
 
   unused = @layout.marker_count() - @markers.size
   if unused > 0 {
@@ -114,6 +120,15 @@ pub fn Tracker.add(edit self, reading: F64) fails NotFinite {
   }
 
   @readings = proof_only(@readings + [reading])
+}
+
+// How many readings equal the minimum after one more, or 0 if that's a third value.
+fn tally_after(tally: Size, markers: [Marker], reading: F64) -> Size {
+  minimum = markers.first()?.height else return 1
+  maximum = markers[markers.size - 1].height
+  if reading == minimum { return tally + 1 }
+  if minimum == maximum and reading < minimum { return 1 }
+  if minimum == maximum or reading == maximum { tally } else { 0 }
 }
 
 // How many readings there have been.
