@@ -40,3 +40,4 @@ Each holds of a restored or merged tracker too.
 - The order of a merge's parts changes no estimate. A merge starts with no warning, and one of more than 10^15 readings is refused.
 - A merge keeps the flat levels that its parts agree on. Where they differ, its old level is the reading that they remember nearest to its median. Its tolerance starts as the narrowest of theirs.
 - A part that has had just two values is counted exactly in a merge, as an exact part is. Rule 10 needs that.
+- Saved bytes that give a count over 2^55 are refused as damaged. That's years of readings past the largest merge, and it leaves a restored tracker room to keep counting.

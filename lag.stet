@@ -25,12 +25,21 @@ const flat_run = 10
 
 // The evidence so far that a marker is too low, and that it's too high.
 pub type Lag { pub readonly too_low: F64, pub readonly too_high: F64 }
+  claim 0.0 <= @too_low <= most_evidence and 0.0 <= @too_high <= most_evidence
 
 pub fn Lag.new() -> Lag { Lag { too_low: 0.0, too_high: 0.0 } }
+
+// Saved evidence, or none if no stream could have given it. A NaN would silence a marker for good.
+pub fn Lag.of(too_low: F64, too_high: F64) -> Lag? {
+  if not (0.0 <= too_low <= most_evidence and 0.0 <= too_high <= most_evidence) { return none }
+  Lag { too_low, too_high }
+}
 
 // Weighs a reading that landed `offset` above a marker, which should have `share_below` of the
 // readings under it. One that's within `tolerance` of the marker is on neither side.
 pub fn Lag.after(self, share_below: F64, offset: F64, tolerance: F64) -> Lag {
+  proved require share_below.is_finite()
+
   Lag {
     too_low: weigh(@too_low, offset > tolerance, 1.0 - share_below),
     too_high: weigh(@too_high, offset < -tolerance, share_below),
@@ -76,6 +85,20 @@ pub fn Tolerance.new(first: F64) -> Tolerance {
   proved require first.is_finite()
 
   Tolerance { width: 0.0, latest: first, run: 1, level: first, earlier_level: first }
+}
+
+// What to save. Saved trackers depend on this order.
+pub fn Tolerance.fields(self) -> (F64, F64, Size, F64, F64) {
+  (@width, @latest, @run, @level, @earlier_level)
+}
+
+// The tolerance that has these fields, or none if they break its rules.
+pub fn Tolerance.of(fields: (F64, F64, Size, F64, F64)) -> Tolerance? {
+  (width, latest, run, level, earlier_level) = fields
+  if not (latest.is_finite() and level.is_finite() and earlier_level.is_finite()) { return none }
+  if not (width >= 0.0 and 1 <= run <= flat_run) { return none }
+  if run == flat_run and level != latest { return none }
+  Tolerance { width, latest, run, level, earlier_level }
 }
 
 // Takes in a later reading. A flat level has no changes of its own to narrow the tolerance, so its

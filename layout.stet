@@ -4,8 +4,9 @@
 // each keep only a pointer to it.
 pub type Layout { percents: Frozen<Percents> }
 
-type Percents { named: List<F64>, marked: List<F64>, watched: List<Watched> }
-  claim @marked.size >= 3
+type Percents { named: List<F64>, inner: List<F64>, marked: List<F64>, watched: List<Watched> }
+  claim @marked.size == 2 * @inner.size + 3
+  claim every percent in @inner { 0.0 < percent < 100.0 }
   claim every percent in @named { 0.0 <= percent <= 100.0 }
   claim every one in @watched { one.at < @marked.size and @marked[one.at] == one.percent }
   claim every high in 0..@watched.size {
@@ -74,7 +75,7 @@ pub fn Layout.new(percents: [F64]) -> Layout fails BadPercentile {
   var watched = List.filled_by(inner.size, at => Watched { percent: inner[at], at: 2 * at + 2 })
   if inner.is_empty() { watched.push(Watched { percent: 50.0, at: 1 }) }
 
-  Layout { percents: Frozen.of(Percents { named: copy percents, marked, watched }) }
+  Layout { percents: Frozen.of(Percents { named: copy percents, inner, marked, watched }) }
 }
 
 fn mark_up_to(edit marked: List<F64>, percent: F64) {
@@ -101,9 +102,13 @@ pub fn Layout.marker_count(self) -> Size { @percents.marked.size }
 // exact. If no other was named, it's the middle marker.
 internal fn Layout.watched_markers(self) -> [Watched] { @percents.watched }
 
-// Whether a layout with these markers names the same percentiles, apart from 0 and 100.
-internal fn Layout.matches(self, marker_percents: [F64]) -> Bool {
-  @percents.marked == marker_percents
+// The named percentiles apart from 0 and 100, once each and in rising order.
+internal fn Layout.inner_percents(self) -> [F64] { @percents.inner }
+
+// Whether another layout names the same percentiles, apart from 0 and 100, and so has the same
+// markers.
+internal fn Layout.matches(self, inner_percents: [F64]) -> Bool {
+  @percents.inner == inner_percents
 }
 
 spec fn is_watched(percent: F64, named: [F64]) -> Bool {

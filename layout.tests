@@ -49,12 +49,12 @@ test "layouts match just if they name the same percentiles, apart from 0 and 100
 ) {
   named = some_tenths.map(n => F64(n) / 10.0)
   layout = Layout.new(named)
-  expect layout.matches(Layout.new([100.0, 0.0] + named.reversed() + named).marker_percents())
-  expect layout.matches(Layout.new(other_tenths.map(n => F64(n) / 10.0)).marker_percents())
+  expect layout.matches(Layout.new([100.0, 0.0] + named.reversed() + named).inner_percents())
+  expect layout.matches(Layout.new(other_tenths.map(n => F64(n) / 10.0)).inner_percents())
     == (Set.of(some_tenths) == Set.of(other_tenths))
 }
 
 test "a halfway marker doesn't stand in for a named one" {
-  expect not Layout.new([]).matches(Layout.new([50.0]).marker_percents())
-  expect not Layout.new([50.0]).matches(Layout.new([25.0, 50.0, 75.0]).marker_percents())
+  expect not Layout.new([]).matches(Layout.new([50.0]).inner_percents())
+  expect not Layout.new([50.0]).matches(Layout.new([25.0, 50.0, 75.0]).inner_percents())
 }

@@ -16,7 +16,7 @@ TooManyReadings is Shown {
 pub fn Tracker.merge(take layout: Layout, parts: [Tracker]) -> Tracker
     fails LayoutMismatch | TooManyReadings {
   for part in parts {
-    if not layout.matches(part.layout.marker_percents()) { fail LayoutMismatch {} }
+    if not layout.matches(part.layout.inner_percents()) { fail LayoutMismatch {} }
   }
 
   count = total_count(parts)

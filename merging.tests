@@ -1,7 +1,5 @@
 import random
 
-fn usual_layout() -> Layout { Layout.new([50.0, 99.0]) }
-
 // Deals the readings out to trackers, `size` in a row to each.
 fn parts_of(readings: [F64], size: Size, named: [F64] = [50.0, 99.0]) -> List<Tracker> {
   readings.chunks(size).map(chunk => tracker_of(chunk, named))
@@ -126,16 +124,6 @@ test "a tracker can be merged with itself 49 times, but not 50" {
   expect huge.doubled(1) fails TooManyReadings {}
 }
 
-// A tracker of 10^15 readings, which are 1 to 10 in equal shares.
-fn fullest_merge() -> Tracker {
-  var tracker = tracker_of(List.filled_by(10, n => F64(n + 1)))
-  for _ in 0..14 {
-    tracker = Tracker.merge(usual_layout(), List.filled(10, tracker))
-  }
-
-  tracker
-}
-
 test "a merge takes 10^15 readings and no more, even from one part" {
   var full = fullest_merge()
   expect full.count() == 1_000_000_000_000_000
@@ -153,17 +141,6 @@ test "parts at opposite ends of the floats merge to real numbers" {
   expect merged.distribution().sum(bin => bin.count) == 200
 }
 
-// The first of a fixed stream of exponential waits, whose mean is 20.
-fn waits(count: Size) -> List<F64> {
-  var state = 1
-  List.filled_by(count, _ => {
-    state = 48_271 * state % 2_147_483_647
-    -20.0 * (F64(state) / 2_147_483_647.0).ln()
-  })
-}
-
-expect waits(3).map(wait => wait.to_fixed(2)) == ["214.06", "49.29", "10.17"]
-
 // Twenty hosts, of which the first is ten times as slow as the others.
 fn fleet_with_slow_host() -> List<Tracker> {
   var readings = waits(40_000)
@@ -172,7 +149,7 @@ fn fleet_with_slow_host() -> List<Tracker> {
 }
 
 test "a fleet's p99 shows its one slow host" {
-  hosts = fleet_with_slow_host()
+  hosts = fleet_with_slow_host().map(host => Tracker.restore(usual_layout(), host.save()))
   fleet = Tracker.merge(usual_layout(), hosts)
   expect fleet.count() == 40_000 and fleet.maximum()?.to_fixed(2) == "2140.60"
   expect fleet.is_within(50.0, 0.1, of: 14.65) and fleet.is_within(99.0, 0.1, of: 334.42)

@@ -9,8 +9,10 @@ pub module
 
 must only panic explicitly
 
-part merging
+part merging, saving
 
+import bytes { Bytes }
+import crc
 import ./lag { Lag, Tolerance }
 import ./layout
 import ./markers {

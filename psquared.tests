@@ -23,6 +23,29 @@ fn draw(shape: Shape, count: Size, seed: Int) -> List<F64> {
   })
 }
 
+fn usual_layout() -> Layout { Layout.new([50.0, 99.0]) }
+
+// The first of a fixed stream of exponential waits, whose mean is 20.
+fn waits(count: Size) -> List<F64> {
+  var state = 1
+  List.filled_by(count, _ => {
+    state = 48_271 * state % 2_147_483_647
+    -20.0 * (F64(state) / 2_147_483_647.0).ln()
+  })
+}
+
+expect waits(3).map(wait => wait.to_fixed(2)) == ["214.06", "49.29", "10.17"]
+
+// A tracker of 10^15 readings, which are 1 to 10 in equal shares.
+fn fullest_merge() -> Tracker {
+  var tracker = tracker_of(List.filled_by(10, n => F64(n + 1)))
+  for _ in 0..14 {
+    tracker = Tracker.merge(usual_layout(), List.filled(10, tracker))
+  }
+
+  tracker
+}
+
 test "a tracker with no readings has no answers" {
   tracker = tracker_of([])
   expect tracker.count() == 0 and tracker.estimates().is_empty()

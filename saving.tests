@@ -1,0 +1,132 @@
+import codec
+
+fn Tracker.restored(self) -> Tracker { Tracker.restore(@layout, @save()) }
+
+fn expect_same_answers(one: Tracker, other: Tracker) {
+  expect one.count() == other.count() and one.is_exact() == other.is_exact()
+  expect one.minimum() == other.minimum() and one.maximum() == other.maximum()
+  expect one.estimates() == other.estimates() and one.distribution() == other.distribution()
+  expect one.warning() == other.warning()
+}
+
+test "a tracker that's restored before each reading keeps up with one that isn't" {
+  var plain = tracker_of([]), restarted = tracker_of([])
+  for reading in gauge([(20.0, 1000), (30_000.0, 1), (60.0, 100)]) {
+    restarted = restarted.restored()
+    restarted.add(reading)
+    plain.add(reading)
+    expect_same_answers(restarted, plain)
+  }
+
+  expect restarted.estimate(50.0).to_fixed(2) == "22.28"
+  expect restarted.warning() is some(warning) and warning.too_low.has(50.0)
+}
+
+test "in any layout, a restored tracker of any floats carries on as the saved one does" (
+  tenths: List<Tenths>,
+  streams: List<List<Reading>>,
+  later: List<(Reading, Run)>,
+) {
+  named = as_percents(tenths.first_items(6))
+  parts = streams.first_items(3).map(stream => tracker_of(finite_values(stream), named))
+  var saved = if parts is [only] { copy only } else { Tracker.merge(Layout.new(named), parts) }
+  var restored = saved.restored()
+  expect_same_answers(restored, saved)
+
+  for (reading, count) in later.first_items(4) {
+    if not reading.value().is_finite() { continue }
+    for _ in 0..min(count, 60) {
+      saved.add(reading.value())
+      restored.add(reading.value())
+      expect_same_answers(restored, saved)
+    }
+
+    restored = restored.restored()
+    expect restored.save() == saved.save()
+  }
+}
+
+test "a tracker of p50 and p99 saves to 320 bytes at most, however many readings it has" {
+  var fullest = tracker_of([0.0, 1.0, 0.0, 0.0])
+  for _ in 0..47 { fullest = Tracker.merge(usual_layout(), [fullest, fullest]) }
+  expect fullest.save().size == 316
+
+  var beyond = fullest_merge()
+  beyond.add(5.0)
+  for tracker in [tracker_of([]), tracker_of(waits(1000)), beyond] {
+    expect tracker.save().size <= 320
+    expect_same_answers(tracker.restored(), tracker)
+  }
+}
+
+// Never change these bytes. They stand for the trackers that users have already saved.
+const version_1 = "01878e040f2fc6323a5ef6a0d6de0bf1f1070000000000001440da3b4583246b34409505eba7"
+  + "a77f34400008459cb4a23b4019544f2b031c4e40e10980624d424e400000000000804e40f102"
+  + "00000000000049400000000000c05840e90701005a00b3000a0162016401660165e2c0999999"
+  + "9999a93fe20000000000804e4003e20000000000004e40e20000000000001440f10700000000"
+  + "00000000b0254df01b0e2840d666f5149cf7374026607ca32ad041406fbf8b2b4f902940c17f"
+  + "1947917522400000000000000000f10700000000000000000000000000000000000000000000"
+  + "00000000000000000000000000000000000000000000000000000000000000000000003a8e50"
+  + "e6"
+
+test "a tracker is saved as version 1 was, and those bytes still open" {
+  tracker = tracker_of(gauge([(20.0, 300), (5.0, 10), (60.0, 45), (61.0, 3)]))
+  expect codec.hex(tracker.save()) == version_1
+
+  restored = Tracker.restore(usual_layout(), codec.from_hex(version_1) else panic("not hex"))
+  expect_same_answers(restored, tracker)
+  expect restored.count() == 358 and restored.warning() is not none
+}
+
+test "bytes that are cut short or lengthened are refused" {
+  saved = tracker_of(waits(each(0, 3, 1000))).save()
+  for size in 0..saved.size {
+    expect Tracker.restore(usual_layout(), saved[..size]) fails BadBytes.damaged
+  }
+
+  for extra in 0..=255 {
+    expect Tracker.restore(usual_layout(), saved + [u8(extra)]) fails BadBytes.damaged
+  }
+}
+
+test "a cut or an addition is refused even if the checksum fits" {
+  body = bytes.encode(tracker_of(waits(1000)).as_saved())
+  for size in 0..body.size {
+    expect Tracker.restore(usual_layout(), sealed(body[..size])) fails BadBytes.damaged
+  }
+
+  expect Tracker.restore(usual_layout(), sealed(body + [0])) fails BadBytes.damaged
+}
+
+test "any change to one byte is refused as bad bytes, and never as another layout" {
+  layout = Layout.new([50.0, each(99.0, 95.0)])
+  var saved = tracker_of(waits(1000)).save()
+  for at in 0..saved.size {
+    for flips in 1..=255 {
+      saved[at] ^= u8(flips)
+      expect Tracker.restore(layout, saved) fails BadBytes.damaged
+      saved[at] ^= u8(flips)
+    }
+  }
+}
+
+test "an unknown version is refused" {
+  number: u8 = each(0, 2, 255)
+  var saved: List<u8> = [number] + bytes.encode(tracker_of([1.0]).as_saved())
+  saved.put_le32(crc.crc32(0, saved))
+  expect Tracker.restore(usual_layout(), saved) fails BadBytes.unknown_version(number)
+}
+
+test "restoring and merging need a layout that matches, and report by it" {
+  tracker = tracker_of(waits(1000))
+  other = Layout.new([50.0, 95.0])
+  expect Tracker.restore(other, each(tracker, tracker_of([])).save()) fails LayoutMismatch {}
+  expect Tracker.merge(other, [tracker]) fails LayoutMismatch {}
+
+  named = [99.0, 50.0, 50.0, 100.0]
+  expected = named.map(percent => Estimate { percent, value: tracker.estimate(percent) })
+  expect Tracker.restore(Layout.new(named), tracker.save()).estimates() == expected
+  expect Tracker.merge(Layout.new(named), [tracker]).estimates() == expected
+}
+
+expect "{BadBytes.unknown_version(2)}" == "the tracker was saved in version 2, which isn't known"
