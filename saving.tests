@@ -130,3 +130,102 @@ test "restoring and merging need a layout that matches, and report by it" {
 }
 
 expect "{BadBytes.unknown_version(2)}" == "the tracker was saved in version 2, which isn't known"
+
+// One change that a forger makes to a saved tracker, before giving it a checksum that fits.
+type Forgery =
+  | height(u8, Reading)
+  | rank(u8, Size)
+  | nudge_rank(u8, i8)
+  | evidence(u8, Bool, Reading)
+  | tolerance(Reading, Reading, u8, Reading, Reading)
+  | at_minimum(Size)
+  | drop_marker
+
+fn Saved.forge(edit self, forgery: Forgery) {
+  size = @heights.size
+  if size == 0 { return }
+  match forgery {
+    :height(at, height) => @heights[at % size] = height.value()
+    :rank(at, rank) => @ranks[at % size] = rank
+    :nudge_rank(at, step) => @ranks[at % size] = Size.of(@ranks[at % size] + step) else return
+    :evidence(at, true, amount) => @too_low[at % size] = amount.value()
+    :evidence(at, false, amount) => @too_high[at % size] = amount.value()
+    :tolerance(width, latest, run, level, earlier) => {
+      @tolerance = (width.value(), latest.value(), run % 12, level.value(), earlier.value())
+    }
+
+    :at_minimum(tally) => @at_minimum = tally
+    :drop_marker => _ = (@heights.pop(), @ranks.pop(), @too_low.pop(), @too_high.pop())
+  }
+}
+
+fn expect_sound(tracker: Tracker) {
+  bins = tracker.distribution()
+  expect bins.all(bin => bin.low <= bin.high and bin.count > 0)
+  expect bins.sum(bin => bin.count) == tracker.count()
+  expect tracker.is_exact() == (tracker.count() <= 7)
+
+  minimum = tracker.minimum() else return
+  maximum = tracker.maximum() else panic("there's a minimum")
+  estimates = List.filled_by(21, n => tracker.estimate(5.0 * F64(n)))
+  expect estimates.is_sorted() and estimates.all(it => it.is_finite() and minimum <= it <= maximum)
+}
+
+// Bytes are either refused, or give a tracker that can be read, added to and merged.
+fn expect_refused_or_sound(saved: [u8]) {
+  var tracker = Tracker.restore(usual_layout(), saved) catch _ { return }
+  expect_sound(tracker)
+  if tracker.count() < 1_000_000_000_000 {
+    expect_sound(Tracker.merge(usual_layout(), [tracker]))
+    expect_sound(Tracker.merge(usual_layout(), [tracker, tracker_of(waits(3))]))
+  }
+
+  for wait in waits(10) { tracker.add(wait) }
+  expect_sound(tracker)
+}
+
+test "a forged tracker is refused, or is sound" (count: u8, forgeries: List<Forgery>) {
+  var state = tracker_of(waits(each(count % 10, count))).as_saved()
+  for forgery in forgeries.first_items(4) {
+    state.forge(forgery)
+    expect_refused_or_sound(sealed(bytes.encode(state)))
+  }
+}
+
+test "any flipped bit under a checksum that fits is refused, or is sound" {
+  var body = bytes.encode(tracker_of(waits(each(3, 1000))).as_saved())
+  for at in 0..body.size {
+    for bit in 0..8 {
+      body[at] ^= u8(1 << bit)
+      expect_refused_or_sound(sealed(body))
+      body[at] ^= u8(1 << bit)
+    }
+  }
+}
+
+test "random bytes are refused, with or without a checksum that fits" (body: List<u8>) {
+  expect Tracker.restore(usual_layout(), body) fails BadBytes.damaged
+  expect Tracker.restore(usual_layout(), sealed(body)) fails BadBytes.damaged
+}
+
+test "forgeries that would break a rule are refused" {
+  var state = tracker_of(waits(1000)).as_saved()
+  state.forge(
+    each(
+      Forgery.height(3, :small(0)),
+      :height(6, :whatever(F64.infinity())),
+      :height(2, :whatever(F64.nan())),
+      :rank(0, 2),
+      :rank(1, 1),
+      :rank(6, 1 << 56),
+      :evidence(2, true, :whatever(F64.nan())),
+      :evidence(2, false, :small(41)),
+      :tolerance(:small(-1), :small(0), 1, :small(0), :small(0)),
+      :tolerance(:small(1), :small(0), 10, :small(5), :small(0)),
+      :at_minimum(1001),
+      :drop_marker,
+    )
+  )
+
+  expect Tracker.restore(usual_layout(), sealed(bytes.encode(state))) fails BadBytes.damaged
+}
