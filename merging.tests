@@ -288,3 +288,15 @@ test "readings at the minimum are tallied until a third value comes, across merg
     expect merged.at_minimum == plain_tally(readings)
   }
 }
+
+type Copies = Int where 2 <= it <= 9
+
+test "p0 and p100 are the exact ends of even the largest merges" (rounds: List<Copies>) {
+  var tracker = tracker_of(waits(1001))
+  for copies in rounds + [2; 50] {
+    tracker = Tracker.merge(usual_layout(), List.filled(copies, tracker)) catch _ { break }
+    expect tracker.percentile(0.0) == tracker.minimum()
+    expect tracker.percentile(100.0) == tracker.maximum()
+    tracker.add(1.0)
+  }
+}

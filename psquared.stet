@@ -210,6 +210,8 @@ fn Tracker.value_at(self, percent: F64) -> F64 {
 
   claim @is_sound(percent, result)
 
+  // A merge can have so many readings that the last rank would be rounded down.
+  if percent == 100.0 { return @markers[@markers.size - 1].height }
   height_at(@markers, ideal_rank(percent, @count()))
 }
 
@@ -271,8 +273,10 @@ pub fn Tracker.warning(self) -> DriftWarning? {
 
 // An estimate lies between the minimum and the maximum, and is read off the lines that join the
 // markers. While those are the sorted readings, it's the reading at its rank, or is interpolated
-// between the two on either side.
+// between the two on either side. p100 is the maximum.
 spec fn Tracker.is_sound(self, percent: F64, value: F64) -> Bool {
+  if percent == 100.0 { return @markers.last()?.height == value }
+
   rank = rank_of_percentile(percent, @readings.size)
   @markers.size > 0
     and @markers[0].height <= value <= @markers[@markers.size - 1].height
