@@ -33,10 +33,63 @@ demo/main.stet is a longer example, with a stream that drifts.
 | `warning()` | Lists the named percentiles whose markers keep lagging behind the readings, in rising order, if any do. 0 and 100 never lag, and a layout that names nothing between them is watched as 50. |
 | `count()`, `minimum()`, `maximum()` | Are always exact. |
 | `is_exact()` | Says whether every percentile is still exact. |
+| `save()` | Returns the tracker as bytes. |
+| `Tracker.restore(layout, saved)` | Carries on just where a saved tracker was. Fails with `BadBytes` or `LayoutMismatch`. |
+| `Tracker.merge(layout, parts)` | Makes a new tracker of all the parts' readings. Fails with `LayoutMismatch`, or with `TooManyReadings` if there are more than 10^15. |
 
 Before the first reading, the count is 0 and the other results are none or empty.
 
 A layout of n percentiles has 2n + 3 markers: one for each, one at each end, and one halfway between each two of those. A median and a 99th percentile take 312 bytes a tracker, or 39 numbers. bench/main.stet gave a million such trackers a thousand readings each, at about 55 ns a reading.
+
+## Rolling up hosts
+Each host saves its tracker, and any process can restore them and merge them.
+
+```stet
+import stats/psquared { Layout, Tracker }
+
+// On each host. Send the bytes on, or keep them for after a restart.
+fn report(waits: [F64]) -> List<u8> {
+  var tracker = Tracker.new(Layout.new([50.0, 99.0]))
+  for wait in waits { tracker.add(wait) }
+  tracker.save()
+}
+
+fn main() {
+  reports = [report([12.0, 7.0, 31.0]), report([]), report([9.0, 15.0])]
+
+  layout = Layout.new([50.0, 99.0])
+  hosts = reports.map(saved => Tracker.restore(layout, saved))
+  fleet = Tracker.merge(layout, hosts)  // Merge them all in one call.
+
+  // This prints "p50 = 12.0" and "p99 = 30.4".
+  for estimate in fleet.estimates() {
+    Console.print("p{estimate.percent} = {estimate.value.to_fixed(1)}")
+  }
+}
+```
+
+The result of either call shares the layout that it was given, and reports by it. That layout has to name the same percentiles as each tracker's did, apart from 0 and 100, in any order and with any repeats.
+
+**Saved bytes** are the same on every machine, and take at most 320 for p50 and p99. They carry a version and a checksum. Bytes that are cut short, lengthened or changed fail with `BadBytes.damaged`, and those of another version with `BadBytes.unknown_version`. The checksum is for accidents: a forger can make up readings, but can't make a tracker whose markers are out of order.
+
+**A merge** starts with no warning, and can take more readings, be saved and be merged again. The order of its parts changes no estimate. It's exact while its readings don't outnumber the markers. Past that, if every part is exact, each bin's edge is a true reading at its rank. bench/rollup.stet merged 100,000 parts in about a second.
+
+### How close a merge is
+Each pair is the typical error of p50 and then of p99, as a share of the true value, over 101 drawn fleets. The waits are exponential unless it says otherwise, and a slow host's are ten times as long. test/merge_errors.stet measures this table, and fails if it's out of date.
+
+| The fleet | Averaging the estimates | One merge | Merging two at a time |
+|-|-:|-:|-:|
+| 100 like hosts of 300 | 0.3%, 0.7% | 0.2%, 3.4% | 0.2%, 3.4% |
+| 20 hosts of 2,000, one slow | 36.0%, 58.6% | 0.2%, 2.8% | 0.2%, 7.1% |
+| 1,000 streams of 20 | 6.0%, 25.7% | 0.3%, 0.2% | 0.4%, 0.5% |
+| 100 like hosts of 300, lognormal | 0.4%, 6.3% | 0.2%, 8.9% | 0.2%, 9.1% |
+| 20 hosts of 2,000, one slow, lognormal | 35.9%, 38.7% | 0.2%, 6.3% | 0.3%, 15.2% |
+| 20 hosts of 2,000, one slow, two clusters | 41.9%, 11.4% | 1.2%, 39.3% | 1.8%, 42.2% |
+
+- **Averaging is far off if the hosts differ, or their streams are short.** If they're all alike, its p99 is a little closer than a merge's.
+- **Merging two at a time,** into a running total, makes p99's error about two and a half times as large with a slow host or short streams. With like hosts it's hardly worse.
+- **A merge can't see between a part's markers.** It assumes a smooth curve there. In the last row, a fifth of the waits are a thousand times the rest, and the fleet's p99 falls between two of the slow host's markers, at the edge of that gap. Name a few more percentiles if your waits come in clusters.
+- A part whose markers were dragged off by wild readings passes its error on. A merge's markers move as slowly as those of any long stream, so one that starts far off can warn on steady readings.
 
 ## How far to trust it
 P-squared has no error bound. On the smooth, steady streams of 20,000 readings in the tests, the estimates are within a fifth of a percentile. It does worse on these:
