@@ -50,8 +50,6 @@ pub fn Lag.is_too_low(self) -> Bool { @too_low >= enough_evidence }
 
 pub fn Lag.is_too_high(self) -> Bool { @too_high >= enough_evidence }
 
-pub spec fn Lag.is_clear(self) -> Bool { @too_low == 0.0 and @too_high == 0.0 }
-
 // Updates the evidence that one side of a marker gets more than its fair share of the readings. The
 // two weights cancel out when the odds of landing there are twice what's fair, so the evidence
 // builds up only while they're worse than that.
@@ -125,7 +123,7 @@ pub fn Tolerance.after(self, reading: F64) -> Tolerance {
 // the level that a shift would leave p50 at. The median itself won't do, since it may be just off a
 // value that repeats, and that would look like a tiny change.
 pub fn Tolerance.merged(parts: [Tolerance], minimum: F64, median: F64, maximum: F64) -> Tolerance {
-  proved require parts.size > 0
+  proved require parts.size > 0, minimum.is_finite(), maximum.is_finite()
 
   remembered = parts.flat_map(part => [part.latest, part.level, part.earlier_level])
   nearest = remembered.min_by(reading => ((reading - median).abs(), reading)) else never

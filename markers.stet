@@ -21,6 +21,10 @@ pub spec fn has_every_rank(markers: [Marker]) -> Bool {
   every at, marker in markers { marker.rank == at + 1 }
 }
 
+pub spec fn has_no_evidence(markers: [Marker]) -> Bool {
+  every marker in markers { marker.lag.too_low == 0.0 and marker.lag.too_high == 0.0 }
+}
+
 pub spec fn heights(markers: [Marker]) -> [F64] { markers.map(marker => marker.height) }
 
 pub spec fn rank_of_percentile(percent: F64, count: Int) -> F64 {
@@ -83,6 +87,7 @@ pub fn insert(edit markers: List<Marker>, reading: F64) {
   claim in_order(markers) and has_every_rank(markers)
   claim markers.size == old markers.size + 1
   claim is_permutation(heights(markers), heights(old markers) + [reading])
+  claim if has_no_evidence(old markers) { has_no_evidence(markers) }
 
   place = markers.find_where(marker => marker.height > reading) else markers.size
   markers.insert(place, Marker { height: reading, rank: place + 1 })

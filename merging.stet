@@ -15,12 +15,31 @@ TooManyReadings is Shown {
 // part's has to match. Merge all the parts in one call, since each merge adds its own error.
 pub fn Tracker.merge(take layout: Layout, parts: [Tracker]) -> Tracker
     fails LayoutMismatch | TooManyReadings {
+  spec readings = all_readings(parts)
+  spec all_match = every part in parts {
+    (old layout).inner_percents() == part.layout.inner_percents()
+  }
+
+  claim succeeds == (all_match and readings.size <= 1_000_000_000_000_000)
+  claim if not all_match { fails LayoutMismatch }
+
+  // With the type's claims, this makes the count, the minimum and the maximum exact.
+  claim if succeeds {
+    identical(result.readings, readings) and identical(result.layout, old layout)
+  }
+
+  claim if succeeds { has_no_evidence(result.markers) and result.warning() is none }
+
   for part in parts {
     if not layout.matches(part.layout.inner_percents()) { fail LayoutMismatch {} }
   }
 
   count = total_count(parts)
   if count == 0 { return Tracker.new(layout) }
+
+  prove every at in 0..parts.size { is_share_of(parts[at].readings, readings) } by {
+    part_is_share(parts, at)
+  }
 
   (minimum, maximum) = ends(parts)
   markers = if count <= layout.marker_count() {
@@ -29,7 +48,7 @@ pub fn Tracker.merge(take layout: Layout, parts: [Tracker]) -> Tracker
     only.markers.map(marker => Marker { ..marker, lag: Lag.new() })
   } else {
     place_markers(layout.marker_percents(), count, minimum, maximum, height => {
-      parts.sum(part => part.readings_up_to(height))
+      total_up_to(parts, height)
     })
   }
 
@@ -41,8 +60,13 @@ pub fn Tracker.merge(take layout: Layout, parts: [Tracker]) -> Tracker
 }
 
 fn total_count(parts: [Tracker]) -> Size fails TooManyReadings {
+  claim succeeds == (all_readings(parts).size <= most_merged)
+  claim if succeeds { result == all_readings(parts).size }
+
   var count = 0
-  for part in parts {
+  for at, part in parts {
+    invariant count == all_readings(parts[..at]).size and count <= most_merged
+
     count += part.count()
     if count > most_merged { fail TooManyReadings {} }
   }
@@ -52,13 +76,43 @@ fn total_count(parts: [Tracker]) -> Size fails TooManyReadings {
 
 // The smallest and the largest of the parts' readings.
 fn ends(parts: [Tracker]) -> (F64, F64) {
+  proved require all_readings(parts).size > 0
+
+  claim is_smallest(result.0, all_readings(parts)) and is_largest(result.1, all_readings(parts))
+  claim result.0.is_finite() and result.1.is_finite() and result.0 <= result.1
+
   var minimum = F64.infinity(), maximum = -F64.infinity()
-  for part in parts {
+  for at, part in parts {
+    invariant if all_readings(parts[..at]).size == 0 {
+      minimum == F64.infinity() and maximum == -F64.infinity()
+    } else {
+      is_smallest(minimum, all_readings(parts[..at]))
+        and is_largest(maximum, all_readings(parts[..at]))
+        and minimum.is_finite()
+        and maximum.is_finite()
+        and minimum <= maximum
+    }
+
     if part.minimum() is some(lowest) and lowest < minimum { minimum = lowest }
     if part.maximum() is some(highest) and highest > maximum { maximum = highest }
   }
 
   (minimum, maximum)
+}
+
+fn total_up_to(parts: [Tracker], height: F64) -> Size {
+  proved require all_readings(parts).size <= most_merged
+
+  claim result <= all_readings(parts).size
+
+  var total = 0
+  for at, part in parts {
+    invariant 0 <= total <= all_readings(parts[..at]).size
+
+    total += part.readings_up_to(height)
+  }
+
+  total
 }
 
 // About how many readings are at or below a height. It's exact if the tracker is, or if it has had
@@ -75,21 +129,44 @@ fn Tracker.readings_up_to(self, height: F64) -> Size {
 
 // How many of the parts' readings equal the minimum, or 0 if they have more than two values.
 fn merged_tally(parts: [Tracker], minimum: F64, maximum: F64) -> Size {
+  proved require all_readings(parts).size <= most_merged
+
+  claim result <= all_readings(parts).size
+
   for part in parts {
     for end in [part.minimum(), part.maximum()] {
       if end is some(value) and (part.at_minimum == 0 or minimum < value < maximum) { return 0 }
     }
   }
 
-  parts.sum(part => part.readings_up_to(minimum))
+  total_up_to(parts, minimum)
 }
 
 // A marker for each reading of some exact parts, in a list that has room for a full row.
 fn sorted_readings(parts: [Tracker], room: Size) -> List<Marker> {
+  proved require every part in parts { part.readings.size <= part.layout.marker_count() }
+
+  claim in_order(result) and has_every_rank(result)
+  claim is_permutation(heights(result), all_readings(parts))
+  claim has_no_evidence(result)
+
   var markers = List<Marker>()
   markers.reserve(room)
-  for part in parts {
-    for marker in part.markers { insert(edit markers, marker.height) }
+  for done, part in parts {
+    invariant in_order(markers) and has_every_rank(markers)
+    invariant is_permutation(heights(markers), all_readings(parts[..done]))
+    invariant has_no_evidence(markers)
+
+    for at, marker in part.markers {
+      invariant in_order(markers) and has_every_rank(markers)
+      invariant is_permutation(
+        heights(markers),
+        all_readings(parts[..done]) + heights(part.markers)[..at],
+      )
+      invariant has_no_evidence(markers)
+
+      insert(edit markers, marker.height)
+    }
   }
 
   markers

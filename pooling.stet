@@ -4,13 +4,17 @@
 // at or below a height, and a new marker goes at the height where the total reaches its rank. The
 // counts are whole numbers, so the order in which they're added makes no difference.
 
-import ./markers { Marker, ideal_rank, in_order }
+import ./markers { Marker, has_no_evidence, ideal_rank, in_order }
 
 // About how many of a row's readings are at or below a height. It's exact if no rank is skipped.
 pub fn count_up_to(markers: [Marker], height: F64) -> Size {
   proved require in_order(markers)
 
+  // Whatever the curve does, it never contradicts a marker.
   claim result <= (markers.last()?.rank else 0)
+  claim every marker in markers {
+    if marker.height <= height { result >= marker.rank } else { result < max(marker.rank, 1) }
+  }
 
   next = markers.partition_point(marker => marker.height <= height)
   if next == 0 { return 0 }
@@ -69,7 +73,7 @@ pub fn place_markers(
   claim in_order(result) and result.size == percents.size
   claim identical(result[0], Marker { height: minimum, rank: 1 })
   claim identical(result[result.size - 1], Marker { height: maximum, rank: count })
-  claim every marker in result { marker.lag.is_clear() }
+  claim has_no_evidence(result)
 
   var markers = List<Marker>()
   markers.reserve(percents.size)
@@ -77,6 +81,11 @@ pub fn place_markers(
 
   top = percents.size - 1
   for at in 1..top {
+    invariant markers.size == at and in_order(markers)
+    invariant identical(markers[0], Marker { height: minimum, rank: 1 })
+    invariant markers[at - 1].height <= maximum and markers[at - 1].rank + (top - at) < count
+    invariant has_no_evidence(markers)
+
     below = markers[at - 1]
     ideal = ideal_rank(percents[at], count).round()
     rank = ideal.to_int_clamped(below.rank + 1, count - (top - at))
@@ -100,6 +109,8 @@ fn lowest_where(from: F64, to: F64, is_high_enough: fn(F64) -> Bool) -> F64 {
   // Adding 0 turns -0 into 0, so that the two count as one float.
   var low = from + 0.0, high = to
   for _ in 0..64 {
+    invariant from <= low <= high <= to
+
     bits = low.ordered_bits()
     middle = F64.from_ordered_bits(bits +% (high.ordered_bits() -% bits) / 2) + 0.0
     if not (low < middle < high) { break }

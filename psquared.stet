@@ -9,16 +9,16 @@ pub module
 
 must only panic explicitly
 
-part merging, saving
+part merging, saving, proofs/merging, proofs/saving
 
 import bytes { Bytes }
 import crc
 import ./lag { Lag, Tolerance }
 import ./layout
 import ./markers {
-  Marker, adjust, agrees_with, count_in, has_every_rank, height_at, height_rises_with_rank, heights,
-  ideal_rank, in_order, insert, is_interpolated, is_on_line, moved_by_method, rank_of_percentile,
-  watch_for_lag,
+  Marker, adjust, agrees_with, count_in, has_every_rank, has_no_evidence, height_at,
+  height_rises_with_rank, heights, ideal_rank, in_order, insert, is_interpolated, is_on_line,
+  moved_by_method, rank_of_percentile, watch_for_lag,
 }
 import ./pooling { count_up_to, place_markers }
 
@@ -108,7 +108,7 @@ pub fn Tracker.add(edit self, reading: F64) fails NotFinite {
 
   count = @count()
   @tolerance = if count == 0 { Tolerance.new(reading) } else { @tolerance.after(reading) }
-  if count == 0 or @at_minimum > 0 { @at_minimum = tally_after(@at_minimum, @markers, reading) }
+  if count == 0 or @at_minimum > 0 { tally_in(edit @at_minimum, @markers, reading) }
 
   unused = @layout.marker_count() - @markers.size
   if unused > 0 {
@@ -124,13 +124,17 @@ pub fn Tracker.add(edit self, reading: F64) fails NotFinite {
   @readings = proof_only(@readings + [reading])
 }
 
-// How many readings equal the minimum after one more, or 0 if that's a third value.
-fn tally_after(tally: Size, markers: [Marker], reading: F64) -> Size {
-  minimum = markers.first()?.height else return 1
-  maximum = markers[markers.size - 1].height
-  if reading == minimum { return tally + 1 }
-  if minimum == maximum and reading < minimum { return 1 }
-  if minimum == maximum or reading == maximum { tally } else { 0 }
+// Takes a reading into the tally of those that equal the minimum. A third value ends it.
+fn tally_in(edit tally: Size, markers: [Marker], reading: F64) {
+  minimum = markers.first()?.height else reading
+  maximum = markers.last()?.height else reading
+  if reading == minimum {
+    tally += 1
+  } else if minimum == maximum {
+    if reading < minimum { tally = 1 }
+  } else if reading != maximum {
+    tally = 0
+  }
 }
 
 // How many readings there have been.
@@ -256,6 +260,7 @@ pub fn Tracker.warning(self) -> DriftWarning? {
   }
 
   claim if @readings.size <= @layout.marker_count() { result is none }
+  claim if has_no_evidence(@markers) { result is none }
   claim if @readings.size > @layout.marker_count() {
     every one in @layout.watched_markers() { reports(result, one.percent, @markers[one.at].lag) }
   }

@@ -34,18 +34,36 @@ data Saved is Bytes {
 }
 
 // Returns bytes that `Tracker.restore` opens, on any machine.
-pub fn Tracker.save(self) -> List<u8> { sealed(bytes.encode(@as_saved())) }
+pub fn Tracker.save(self) -> List<u8> {
+  claim is_sealed(result) and bytes.spells(result[1..result.size - 4], @as_saved())
+
+  sealed(bytes.encode(@as_saved()))
+}
 
 // Makes a tracker that carries on just where a saved one was. It shares `layout`, which has to
 // match the one that the saved tracker had.
 pub fn Tracker.restore(take layout: Layout, saved: [u8]) -> Tracker
     fails BadBytes | LayoutMismatch {
+  claim never panics
+  claim if not is_sealed(saved) { fails BadBytes }
+  claim every original: Tracker {
+    if is_sealed(saved)
+        and bytes.spells(saved[1..saved.size - 4], original.as_saved())
+        and original.layout.inner_percents() != (old layout).inner_percents() {
+      fails LayoutMismatch
+    }
+  }
+
+  claim if succeeds { identical(result.layout, old layout) }
+
   state = bytes.try_decode<Saved>(unsealed(saved)) else fail BadBytes.damaged
   if not layout.matches(state.percents) { fail LayoutMismatch {} }
   state.to_tracker(layout) else fail BadBytes.damaged
 }
 
 fn sealed(body: [u8]) -> List<u8> {
+  claim is_sealed(result) and result[1..result.size - 4] == body
+
   var out: List<u8> = [version]
   out.extend(body)
   out.put_le32(crc.crc32(0, out))
@@ -53,6 +71,9 @@ fn sealed(body: [u8]) -> List<u8> {
 }
 
 fn unsealed(saved: [u8]) -> [u8] fails BadBytes {
+  claim succeeds == is_sealed(saved)
+  claim if succeeds { result == saved[1..saved.size - 4] }
+
   end = saved.size - 4
   if end < 1 or saved.load_le32(end) != crc.crc32(0, saved[..end]) { fail :damaged }
   if saved[0] != version { fail :unknown_version(saved[0]) }
@@ -73,6 +94,13 @@ fn Tracker.as_saved(self) -> Saved {
 
 // Anyone can forge a checksum, so this tests all that a tracker relies on.
 fn Saved.to_tracker(self, take layout: Layout) -> Tracker? {
+  claim if result is some(tracker) { identical(tracker.layout, old layout) }
+  claim every original: Tracker {
+    if identical(original.as_saved(), self) and can_restore(original, old layout) {
+      result is some(tracker) and has_same_state(tracker, original)
+    }
+  }
+
   count = @ranks.last() else 0
   size = min(count, layout.marker_count())
   if count > most_restored or @at_minimum > count { return none }
@@ -82,6 +110,11 @@ fn Saved.to_tracker(self, take layout: Layout) -> Tracker? {
   var markers = List<Marker>()
   markers.reserve(layout.marker_count())
   for at in 0..size {
+    invariant markers.size == at and in_order(markers)
+    invariant every done, marker in markers {
+      marker.rank == @ranks[done] and (if done == 0 or count == size { marker.rank == done + 1 })
+    }
+
     lag = try Lag.of(@too_low[at], @too_high[at])
     marker = Marker { height: @heights[at], rank: @ranks[at], lag }
     if not marker.height.is_finite() { return none }
