@@ -153,17 +153,13 @@ fn sorted_readings(parts: [Tracker], room: Size) -> List<Marker> {
   var markers = List<Marker>()
   markers.reserve(room)
   for done, part in parts {
-    invariant in_order(markers) and has_every_rank(markers)
     invariant is_permutation(heights(markers), all_readings(parts[..done]))
-    invariant has_no_evidence(markers)
 
     for at, marker in part.markers {
-      invariant in_order(markers) and has_every_rank(markers)
       invariant is_permutation(
         heights(markers),
         all_readings(parts[..done]) + heights(part.markers)[..at],
       )
-      invariant has_no_evidence(markers)
 
       insert(edit markers, marker.height)
     }

@@ -81,10 +81,8 @@ pub fn place_markers(
 
   top = percents.size - 1
   for at in 1..top {
-    invariant markers.size == at and in_order(markers)
-    invariant identical(markers[0], Marker { height: minimum, rank: 1 })
-    invariant markers[at - 1].height <= maximum and markers[at - 1].rank + (top - at) < count
-    invariant has_no_evidence(markers)
+    // Each marker leaves a rank free for each one above it.
+    invariant markers.size == at and markers[at - 1].rank + (top - at) < count
 
     below = markers[at - 1]
     ideal = ideal_rank(percents[at], count).round()

@@ -11,9 +11,4 @@ proof fn part_is_share(parts: [Tracker], at: Int) {
   require 0 <= at < parts.size
 
   claim is_share_of(parts[at].readings, all_readings(parts))
-
-  prove identical(
-    all_readings(parts),
-    all_readings(parts[..at]) + parts[at].readings + all_readings(parts[at + 1..]),
-  )
 }

@@ -16,13 +16,7 @@ pub proof fn a_changed_byte_breaks_the_seal(saved: [u8], at: Int, byte: u8) {
   claim not is_sealed(saved.with_item_at(at, byte))
 
   end = saved.size - 4
-  if at < end {
-    crc.crc32_shows_change(0, saved[..end], at, byte)
-    prove saved.with_item_at(at, byte)[..end] == saved[..end].with_item_at(at, byte)
-    prove saved.with_item_at(at, byte)[end..] == saved[end..]
-  } else {
-    prove saved.with_item_at(at, byte)[..end] == saved[..end]
-  }
+  if at < end { crc.crc32_shows_change(0, saved[..end], at, byte) }
 }
 
 spec fn is_sealed(saved: [u8]) -> Bool {
