@@ -33,11 +33,8 @@ Each holds of a restored or merged tracker too.
 - A reading is no evidence of lag if it's within a tolerance of the marker. That's a twentieth of the latest change from one reading to the next, but each change can widen it by half at most. It keeps streams of whole numbers from warning. It hides a drift that's smaller than that.
 - On reaching a new flat level, the tolerance narrows to a twentieth of the distance from each of the last two flat levels, unless that distance is 0. So two long spikes of nearly the same height can leave it narrow enough for a steady gauge to warn.
 - A warning ends by itself once the named markers fit the readings again. The further out in a tail a marker is, the longer that takes.
-- Two layouts match if they name the same percentiles, apart from 0 and 100. Restoring and merging refuse a tracker whose layout doesn't match the one that they're given, even an empty tracker.
-- A tracker of p50 and p99 saves to at most 320 bytes, which are the same on every machine. Later releases have to open them.
-- Bytes that are cut short, lengthened, of an unknown version or changed in any one byte are refused as bad bytes, whatever the layout.
-- A merge is exact while its readings don't outnumber the markers. Past that, if every part is exact, each bin's edge is the true reading at its rank. If just one part has readings, the merge has its estimates and distribution.
-- The order of a merge's parts changes no estimate. A merge starts with no warning, and one of more than 10^15 readings is refused.
+- Restoring and merging refuse even an empty tracker whose layout doesn't match. Damaged bytes are refused as damaged, whatever the layout.
+- Later releases have to open the bytes that this one saves.
 - A merge keeps the flat levels that its parts agree on. Where they differ, its old level is the reading that they remember nearest to its median. Its tolerance starts as the narrowest of theirs.
 - A part that has had just two values is counted exactly in a merge, as an exact part is. Rule 10 needs that.
 - Saved bytes that give a count over 2^55 are refused as damaged. That's years of readings past the largest merge, and it leaves a restored tracker room to keep counting.

@@ -72,7 +72,7 @@ The result of either call shares the layout that it was given, and reports by it
 
 **Saved bytes** are the same on every machine, and take at most 320 for p50 and p99. They carry a version and a checksum. Bytes that are cut short, lengthened or changed fail with `BadBytes.damaged`, and those of another version with `BadBytes.unknown_version`. The checksum is for accidents: a forger can make up readings, but can't make a tracker whose markers are out of order.
 
-**A merge** starts with no warning, and can take more readings, be saved and be merged again. The order of its parts changes no estimate. It's exact while its readings don't outnumber the markers. Past that, if every part is exact, each bin's edge is a true reading at its rank. bench/rollup.stet merged 100,000 parts in about a second.
+**A merge** starts with no warning, and can take more readings, be saved and be merged again. The order of its parts changes no estimate. It's exact while its readings don't outnumber the markers. Past that, if every part is exact, each bin's edge is a true reading at its rank. bench/rollup.stet merged 100,000 parts of p50 and p99 in about a second. More markers take longer: with twelve percentiles, as many parts took 50 seconds.
 
 ### How close a merge is
 Each pair is the typical error of p50 and then of p99, as a share of the true value, over 101 drawn fleets. The waits are exponential unless it says otherwise, and a slow host's are ten times as long. test/merge_errors.stet measures this table, and fails if it's out of date.
