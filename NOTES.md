@@ -1,10 +1,11 @@
 # Notes
 
 ## Open questions about the spec
-None.
+- **Should a negative factor mirror a tracker that's no longer exact?** The ticket wants each estimate to be the old one converted. That would put p99 below p50, against rules 1 and 5. The true p99 is the old p1, which has no marker. So it's refused, whatever the layout. It's accepted where nothing clashes: if the tracker is exact, or its converted readings are all equal.
+- **Is it right to refuse a conversion that overflows?** The ticket doesn't list that. But an infinite minimum or maximum would break rule 5, and a capped one rule 14. So it's refused, even if only the product overflows.
 
 ## Rules that always hold
-Each holds of a restored or merged tracker too.
+Each holds of a restored, merged or converted tracker too.
 1. Markers never fall out of order.
 2. A curved adjustment that would cross a neighbor is replaced by a straight one.
 3. The count, the minimum and the maximum are exact.
@@ -18,6 +19,8 @@ Each holds of a restored or merged tracker too.
 11. A restored tracker gives just the answers that the saved one would have, now and after any further readings.
 12. A merge's count, minimum and maximum are exactly those of all its parts' readings.
 13. No bytes, even forged ones, make restoring crash.
+14. A converted tracker's count is as before, and its minimum and maximum are exactly those of its converted readings.
+15. A refused conversion changes nothing.
 
 ## Other rules
 - A marker lags when readings keep landing on one side of it far more often than its rank allows. Lag in rank says nothing, since P-squared keeps a marker near its ideal rank however far a stream drifts.
@@ -38,3 +41,5 @@ Each holds of a restored or merged tracker too.
 - A merge keeps the flat levels that its parts agree on. Where they differ, its old level is the reading that they remember nearest to its median. Its tolerance starts as the narrowest of theirs.
 - A part that has had just two values is counted exactly in a merge, as an exact part is. Rule 10 needs that.
 - Saved bytes that give a count over 2^55 are refused as damaged. That's years of readings past the largest merge, and it leaves a restored tracker room to keep counting.
+- A conversion takes the tolerance and the flat levels into the new units too. It's refused as an overflow if forged bytes gave a level that overflows.
+- A conversion's rounding can make different readings equal. If that leaves one value, or two in an exact tracker, it carries on as a stream of just those, with no warning. Rule 10 needs that. A tracker that isn't exact can't tell that three values have become two, so it still treats them as three.
