@@ -5,6 +5,8 @@
 
 part proofs/lag
 
+import ./units { Conversion }
+
 // The evidence that sets off a warning. It has to be so rare by chance that a million steady
 // streams seldom have a warning among them.
 const enough_evidence = 20.0
@@ -116,6 +118,14 @@ pub fn Tolerance.after(self, reading: F64) -> Tolerance {
   }
 
   Tolerance { width, latest: reading, run, level: reading, earlier_level: @level }
+}
+
+// The tolerance in other units, or none if a reading that it remembers would overflow. The width is
+// a distance, so it takes no offset.
+pub fn Tolerance.converted(self, conversion: Conversion) -> Tolerance? {
+  width = @width * conversion.factor.abs()
+  latest = conversion.apply(@latest)
+  Tolerance.of((width, latest, @run, conversion.apply(@level), conversion.apply(@earlier_level)))
 }
 
 // The tolerance for a merge of streams. What they agree on is kept. Otherwise no stream's past is

@@ -3,6 +3,7 @@
 part moves, proofs/markers
 
 import ./lag { Lag }
+import ./units { Conversion }
 
 // Says that the `rank`th smallest reading, counting from 1, is about `height`.
 pub data Marker { height: F64, rank: Size, lag: Lag = Lag.new() }
@@ -92,6 +93,11 @@ pub fn insert(edit markers: List<Marker>, reading: F64) {
   place = markers.find_where(marker => marker.height > reading) else markers.size
   markers.insert(place, Marker { height: reading, rank: place + 1 })
   for at in place + 1..markers.size { markers[at].rank = at + 1 }
+}
+
+// Puts the heights in other units. Ranks and evidence have none, so they stay as they are.
+pub fn convert_heights(edit markers: [Marker], conversion: Conversion) {
+  for edit marker in markers { marker.height = conversion.apply(marker.height) }
 }
 
 // Notes which side of each inner marker a reading landed on. The ends are exact, so they can't lag.

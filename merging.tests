@@ -1,14 +1,5 @@
 import random
 
-// Deals the readings out to trackers, `size` in a row to each.
-fn parts_of(readings: [F64], size: Size, named: [F64] = [50.0, 99.0]) -> List<Tracker> {
-  readings.chunks(size).map(chunk => tracker_of(chunk, named))
-}
-
-fn Tracker.is_within(self, percent: F64, share: F64, of: F64) -> Bool {
-  (@estimate(percent) - of).abs() <= share * of
-}
-
 test "a merge is exact until its readings outnumber the markers" {
   parts = [tracker_of([12.0, 7.0, 31.0]), tracker_of([]), tracker_of([9.0, 15.0])]
   five = Tracker.merge(usual_layout(), parts)

@@ -9,18 +9,19 @@ pub module
 
 must only panic explicitly
 
-part merging, saving, proofs/merging, proofs/saving
+part converting, merging, saving, proofs/merging, proofs/saving
 
 import bytes { Bytes }
 import crc
 import ./lag { Lag, Tolerance }
 import ./layout
 import ./markers {
-  Marker, adjust, agrees_with, count_in, has_every_rank, has_no_evidence, height_at,
-  height_rises_with_rank, heights, ideal_rank, in_order, insert, is_interpolated, is_on_line,
-  moved_by_method, rank_of_percentile, watch_for_lag,
+  Marker, adjust, agrees_with, convert_heights, count_in, has_every_rank, has_no_evidence,
+  height_at, height_rises_with_rank, heights, ideal_rank, in_order, insert, is_interpolated,
+  is_on_line, moved_by_method, rank_of_percentile, watch_for_lag,
 }
 import ./pooling { count_up_to, place_markers }
+import ./units { Conversion }
 
 pub type Layout = layout.Layout
 pub type BadPercentile = layout.BadPercentile

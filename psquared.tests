@@ -11,6 +11,24 @@ fn tracker_of(readings: [F64], named: [F64] = [50.0, 99.0]) -> Tracker {
 
 fn Tracker.estimate(self, percent: F64) -> F64 { @percentile(percent) else panic("no readings") }
 
+// Deals the readings out to trackers, `size` in a row to each.
+fn parts_of(readings: [F64], size: Size, named: [F64] = [50.0, 99.0]) -> List<Tracker> {
+  readings.chunks(size).map(chunk => tracker_of(chunk, named))
+}
+
+fn Tracker.is_within(self, percent: F64, share: F64, of: F64) -> Bool {
+  (@estimate(percent) - of).abs() <= share * of
+}
+
+fn Tracker.restored(self) -> Tracker { Tracker.restore(@layout, @save()) }
+
+fn expect_same_answers(one: Tracker, other: Tracker) {
+  expect one.count() == other.count() and one.is_exact() == other.is_exact()
+  expect one.minimum() == other.minimum() and one.maximum() == other.maximum()
+  expect one.estimates() == other.estimates() and one.distribution() == other.distribution()
+  expect one.warning() == other.warning()
+}
+
 type Shape = uniform | normal | exponential | lognormal
 
 fn draw(shape: Shape, count: Size, seed: Int) -> List<F64> {

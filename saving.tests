@@ -1,14 +1,5 @@
 import codec
 
-fn Tracker.restored(self) -> Tracker { Tracker.restore(@layout, @save()) }
-
-fn expect_same_answers(one: Tracker, other: Tracker) {
-  expect one.count() == other.count() and one.is_exact() == other.is_exact()
-  expect one.minimum() == other.minimum() and one.maximum() == other.maximum()
-  expect one.estimates() == other.estimates() and one.distribution() == other.distribution()
-  expect one.warning() == other.warning()
-}
-
 test "a tracker that's restored before each reading keeps up with one that isn't" {
   var plain = tracker_of([]), restarted = tracker_of([])
   for reading in gauge([(20.0, 1000), (30_000.0, 1), (60.0, 100)]) {

@@ -1,0 +1,40 @@
+// Changes the units of a tracker's readings.
+
+part of psquared
+
+pub type BadConversion =
+  | zero_factor
+  | factor_not_finite
+  | offset_not_finite
+  | overflow
+  | reverses_order
+
+BadConversion is Shown {
+  fn text(self) -> Text {
+    match self {
+      :zero_factor => "the factor is 0"
+      :factor_not_finite => "the factor isn't a finite number"
+      :offset_not_finite => "the offset isn't a finite number"
+      :overflow => "a converted reading would be too large for a float"
+      :reverses_order => "a negative factor would reverse the tracker's markers"
+    }
+  }
+}
+
+// Makes each reading so far count as `reading * factor + offset`. Later ones are in the new units.
+pub fn Tracker.convert(edit self, factor: F64, offset: F64) fails BadConversion {
+  if factor == 0.0 { fail :zero_factor }
+  if not factor.is_finite() { fail :factor_not_finite }
+  if not offset.is_finite() { fail :offset_not_finite }
+  if @markers.is_empty() { return }
+
+  conversion = Conversion { factor, offset }
+  first = conversion.apply(@markers[0].height)
+  last = conversion.apply(@markers[@markers.size - 1].height)
+  if not (first.is_finite() and last.is_finite()) { fail :overflow }
+  if first > last { fail :reverses_order }
+
+  @tolerance = @tolerance.converted(conversion) else fail :overflow
+  convert_heights(edit @markers, conversion)
+  @readings = proof_only(@readings.map(reading => conversion.apply(reading)))
+}

@@ -1,0 +1,162 @@
+fn Tracker.converted(self, factor: F64, offset: F64) -> Tracker {
+  var tracker = self
+  tracker.convert(factor, offset)
+  tracker
+}
+
+fn in_units(readings: [F64], factor: F64, offset: F64) -> List<F64> {
+  readings.map(reading => reading * factor + offset)
+}
+
+fn Tracker.rounded_estimates(self) -> List<Text> { @estimates().map(it => it.value.to_fixed(2)) }
+
+test "an exact tracker is still exact in its new units" {
+  var tracker = tracker_of([12.0, 7.0, 31.0, 9.0, 15.0]).converted(1000.0, 0.0)
+  expect tracker.is_exact() and tracker.count() == 5
+  expect tracker.minimum() == 7000.0 and tracker.maximum() == 31_000.0
+  expect tracker.rounded_estimates() == ["12000.00", "30360.00"]
+
+  tracker.add(8000.0)
+  expect tracker.rounded_estimates() == ["10500.00", "30200.00"]
+}
+
+test "a tracker goes from Celsius to Fahrenheit, and carries on" {
+  var tracker = tracker_of(waits(1000))
+  expect tracker.rounded_estimates() == ["13.73", "88.19"]
+
+  tracker.convert(1.8, 32.0)
+  expect tracker.minimum()?.to_fixed(2) == "32.09" and tracker.maximum()?.to_fixed(2) == "417.31"
+  expect tracker.rounded_estimates() == ["56.71", "190.74"]
+  expect tracker.distribution().map(bin => bin.count) == [251, 249, 245, 245, 5, 5]
+
+  for wait in in_units(waits(2000)[1000..], 1.8, 32.0) { tracker.add(wait) }
+  expect tracker.rounded_estimates() == ["56.80", "204.32"]
+}
+
+test "hosts that record in seconds are converted, and merge with those in milliseconds" {
+  var readings = waits(40_000)
+  for edit wait in readings[..2000] { wait *= 10.0 }
+  for edit wait in readings[..20_000] { wait /= 1000.0 }
+
+  var hosts = parts_of(readings, 2000).map(host => host.restored())
+  for edit host in hosts[..10] { host.convert(1000.0, 0.0) }
+  fleet = Tracker.merge(usual_layout(), hosts)
+  expect fleet.count() == 40_000 and fleet.maximum()?.to_fixed(2) == "2140.60"
+  expect fleet.is_within(50.0, 0.001, of: 14.72) and fleet.is_within(99.0, 0.001, of: 340.27)
+}
+
+test "a warning that's building up comes on time after a conversion" {
+  var tracker = tracker_of(gauge([(20_000.0, 1000), (30_000_000.0, 1), (60_000.0, 20)]))
+  tracker.convert(0.001, 0.0)
+  for count in 1..=80 {
+    tracker.add(60.0)
+    expected = if count < 30 { none } else { DriftWarning { too_low: [50.0], too_high: [] } }
+    expect tracker.warning() == expected
+  }
+
+  expect tracker.estimate(50.0).to_fixed(2) == "22.28"
+}
+
+test "a warning that stands outlasts a conversion, and then saving" {
+  rising = tracker_of(List.filled_by(5000, n => F64(n)))
+  expect rising.warning() == DriftWarning { too_low: [50.0, 99.0], too_high: [] }
+
+  converted = rising.converted(2.0, 100.0)
+  expect converted.warning() == rising.warning()
+  expect converted.rounded_estimates() == ["5099.00", "9998.02"]
+  expect_same_answers(converted.restored(), converted)
+}
+
+test "a converted stream of two values merges exactly, and never warns" {
+  readings = List.filled_by(3000, at => if at % 10 == 9 { 1.0 } else { 0.0 })
+  part = tracker_of(readings[..1000]).converted(1000.0, 5.0)
+  var merged = Tracker.merge(usual_layout(), [part, part])
+  expect merged.count() == 2000 and merged.estimates().map(it => it.value) == [5.0, 1005.0]
+
+  for reading in in_units(readings, 1000.0, 5.0) {
+    merged.add(reading)
+    expect merged.warning() is none
+  }
+}
+
+fn expect_refused(take tracker: Tracker, factor: F64, offset: F64, why: BadConversion) {
+  before = tracker.save()
+  expect tracker.convert(factor, offset) fails why
+  expect tracker.save() == before
+}
+
+test "a factor of 0, or a number that isn't finite, is refused even by an empty tracker" {
+  tracker = tracker_of(waits(each(0, 3, 1000)))
+  for zero in [0.0, -0.0] { expect_refused(tracker, zero, 32.0, :zero_factor) }
+  for bad in [F64.nan(), F64.infinity(), -F64.infinity()] {
+    expect_refused(tracker, bad, 32.0, :factor_not_finite)
+    expect_refused(tracker, 1.8, bad, :offset_not_finite)
+  }
+}
+
+test "a factor of 1 and an offset of 0 change no saved byte" {
+  tracker = tracker_of(waits(each(0, 1, 2, 3, 1000)))
+  expect tracker.converted(1.0, 0.0).save() == tracker.save()
+}
+
+test "an empty tracker stays empty" {
+  tracker = tracker_of([]).converted(each(1.8, -1.8), 32.0)
+  expect tracker.count() == 0 and tracker.minimum() is none
+  expect tracker.save() == tracker_of([]).save()
+}
+
+test "the product is rounded before the sum" {
+  expect tracker_of([0.1]).converted(10.0, -1.0).minimum() == 0.0
+}
+
+test "a conversion is refused if either end overflows, in the product or in the sum" {
+  huge = each(1e308, -1e308)
+  tracker = tracker_of(waits(1) + [huge] + waits(each(1, 1000)))
+  expect_refused(tracker, 2.0, each(0.0, -huge), :overflow)
+  expect_refused(tracker, 1.0, huge, :overflow)
+}
+
+test "a conversion is refused if a forged level overflows" {
+  state = Saved { ..tracker_of(waits(100)).as_saved(), tolerance: (1.0, 5.0, 1, 1e308, 5.0) }
+  expect_refused(Tracker.restore(usual_layout(), sealed(bytes.encode(state))), 2.0, 0.0, :overflow)
+}
+
+test "a negative factor is refused once a tracker isn't exact" {
+  expect_refused(tracker_of(waits(each(8, 1000))), -1.0, 100.0, :reverses_order)
+}
+
+expect "{BadConversion.zero_factor}" == "the factor is 0"
+
+test "in any layout, a converted tracker keeps up with one that always had the new units" (
+  tenths: List<Tenths>,
+  shape: Shape,
+  seed: u16,
+  trend: i8,
+  earlier: u8,
+) {
+  named = as_percents(tenths.first_items(6))
+  (factor, offset) = each((1.8, 32.0), (0.001, 0.0), (1000.0, -273.15))
+  var readings = draw(shape, 300, seed)
+  for at in 0..readings.size { readings[at] += F64(at * trend) / 1000.0 }
+
+  var converted = tracker_of(readings[..earlier], named).converted(factor, offset)
+  var native = tracker_of(in_units(readings[..earlier], factor, offset), named)
+  for reading in in_units(readings[earlier..], factor, offset) {
+    expect converted.minimum() == native.minimum() and converted.maximum() == native.maximum()
+    expect converted.warning() == native.warning()
+    for at, marker in native.markers {
+      expect converted.markers[at].rank == marker.rank and converted.markers[at].lag == marker.lag
+      expect (converted.markers[at].height - marker.height).abs() <= 1e-9 * factor
+    }
+
+    converted.add(reading)
+    native.add(reading)
+  }
+}
+
+test "a merge can be converted twice, and remembers its flat levels in the new units" {
+  readings = gauge([(20.0, 100), (30_000.0, 10), (60.0, each(1, 5, 10))])
+  merged = Tracker.merge(usual_layout(), List.filled(2, tracker_of(readings)))
+  expect merged.converted(4.0, 40.0).converted(0.5, -100.0).tolerance
+    == tracker_of(in_units(readings, 2.0, -80.0)).tolerance
+}
