@@ -125,6 +125,42 @@ test "a negative factor is refused once a tracker isn't exact" {
   expect_refused(tracker_of(waits(each(8, 1000))), -1.0, 100.0, :reverses_order)
 }
 
+test "a negative factor turns an exact tracker around" {
+  tracker = tracker_of([12.0, 7.0, 31.0, 9.0, 15.0]).converted(-1.0, 100.0)
+  expect_same_answers(tracker, tracker_of([88.0, 93.0, 69.0, 91.0, 85.0]))
+}
+
+test "a negative factor converts any number of one value, which has no order to reverse" {
+  expect tracker_of(gauge([(20.0, 1000)])).converted(-2.0, 5.0).save()
+    == tracker_of(gauge([(-35.0, 1000)])).save()
+}
+
+test "two values that are turned around still merge exactly" {
+  part = tracker_of([0.0, 0.0, 1.0, 0.0, 0.0]).converted(-1.0, 5.0)
+  expect Tracker.merge(usual_layout(), List.filled(100, part)).estimate(50.0) == 5.0
+}
+
+test "whatever the floats, an exact tracker converts as its readings do, unless one overflows" (
+  tenths: List<Tenths>,
+  stream: List<Reading>,
+  units: (Reading, Reading),
+) {
+  [factor, offset] = finite_values([units.0, units.1]) else return
+  if factor == 0.0 { return }
+
+  named = as_percents(tenths.first_items(6))
+  values = finite_values(stream)
+  readings = values.first_items(each(2, 3, Layout.new(named).marker_count()))
+  expected = in_units(readings, factor, offset)
+  if not expected.all(reading => reading.is_finite()) {
+    return expect_refused(tracker_of(readings, named), factor, offset, :overflow)
+  }
+
+  converted = tracker_of(readings, named).converted(factor, offset)
+  expect_same_answers(converted.restored(), tracker_of(expected, named))
+  expect converted.at_minimum == plain_tally(expected.map(reading => reading + 0.0))
+}
+
 expect "{BadConversion.zero_factor}" == "the factor is 0"
 
 test "in any layout, a converted tracker keeps up with one that always had the new units" (

@@ -95,9 +95,11 @@ pub fn insert(edit markers: List<Marker>, reading: F64) {
   for at in place + 1..markers.size { markers[at].rank = at + 1 }
 }
 
-// Puts the heights in other units. Ranks and evidence have none, so they stay as they are.
+// Puts the heights in other units, lowest first. Ranks and evidence stay where they are.
 pub fn convert_heights(edit markers: [Marker], conversion: Conversion) {
-  for edit marker in markers { marker.height = conversion.apply(marker.height) }
+  var converted = markers.map(marker => conversion.apply(marker.height))
+  if conversion.factor < 0.0 { converted.reverse() }
+  for at, height in converted { markers[at].height = height }
 }
 
 // Notes which side of each inner marker a reading landed on. The ends are exact, so they can't lag.

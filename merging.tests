@@ -248,12 +248,6 @@ test "a merge of a steady stream of two values never warns, however rare one is"
 
 type Value = Int where 0 <= it <= 2
 
-fn plain_tally(readings: [F64]) -> Int {
-  if Set.of(readings.map(reading => reading.bits())).size > 2 { return 0 }
-  minimum = readings.min()
-  readings.count(reading => reading == minimum)
-}
-
 test "readings at the minimum are tallied until a third value comes, across merges too" (
   streams: List<List<(Value, Run)>>,
   later: List<Value>,

@@ -29,6 +29,12 @@ fn expect_same_answers(one: Tracker, other: Tracker) {
   expect one.warning() == other.warning()
 }
 
+fn plain_tally(readings: [F64]) -> Int {
+  if Set.of(readings.map(reading => reading.bits())).size > 2 { return 0 }
+  minimum = readings.min()
+  readings.count(reading => reading == minimum)
+}
+
 type Shape = uniform | normal | exponential | lognormal
 
 fn draw(shape: Shape, count: Size, seed: Int) -> List<F64> {
