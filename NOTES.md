@@ -3,6 +3,7 @@
 ## Open questions about the spec
 - **Should a negative factor mirror a tracker that's no longer exact?** The ticket wants each estimate to be the old one converted. That would put p99 below p50, against rules 1 and 5. The true p99 is the old p1, which has no marker. So it's refused, whatever the layout. It's accepted where nothing clashes: if the tracker is exact, or its converted readings are all equal.
 - **Is it right to refuse a conversion that overflows?** The ticket doesn't list that. But an infinite minimum or maximum would break rule 5, and a capped one rule 14. So it's refused, even if only the product overflows.
+- **Should rule 10 cover two values that are only a few floats apart?** Such a stream can warn, converted or not, since markers have no room to move between its values. An example is 1.5, with the next float up as every twentieth reading. It's left so, because a tracker that's never converted has to keep its answers, and a wider tolerance would hide the smallest shifts, against rule 9.
 
 ## Rules that always hold
 Each holds of a restored, merged or converted tracker too.

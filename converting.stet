@@ -41,7 +41,16 @@ pub fn Tracker.convert(edit self, factor: F64, offset: F64) fails BadConversion 
 
   @tolerance = @tolerance.converted(conversion) else fail :overflow
   convert_heights(edit @markers, conversion)
-  if @markers.size == count { @at_minimum = tally_of(@markers) }
+
+  // Rounding can make different readings equal. If they all are, no marker lags.
+  if first == last {
+    @at_minimum = count
+    for edit marker in @markers { marker.lag = Lag.new() }
+  } else if @markers.size == count {
+    @at_minimum = tally_of(@markers)
+  }
+
+  if @at_minimum > 0 { @tolerance = @tolerance.for_two_values(first, last) }
   @readings = proof_only(@readings.map(reading => conversion.apply(reading)))
 }
 

@@ -196,3 +196,105 @@ test "a merge can be converted twice, and remembers its flat levels in the new u
   expect merged.converted(4.0, 40.0).converted(0.5, -100.0).tolerance
     == tracker_of(in_units(readings, 2.0, -80.0)).tolerance
 }
+
+// `usual`, but with `rare` at the end of each period.
+fn two_values(usual: F64, rare: F64, period: Run, count: Size) -> List<F64> {
+  List.filled_by(count, at => if at % period == period - 1 { rare } else { usual })
+}
+
+fn expect_no_warning(take tracker: Tracker, later: [F64]) {
+  for reading in later {
+    tracker.add(reading)
+    expect tracker.warning() is none
+  }
+}
+
+test "readings that all round to one value are counted as one value in a merge" {
+  flat = tracker_of(each(two_values(1e-20, 0.0, 10, 1000), in_units(waits(1000), 1e-20, 0.0)))
+    .converted(1.0, 1.0)
+  merged = Tracker.merge(usual_layout(), [flat, tracker_of(gauge([(2.0, 100)]))])
+  expect flat.at_minimum == 1000 and merged.at_minimum == 1000
+}
+
+test "readings that all round to one value have no warning, and a second value sets off none" {
+  rising = tracker_of(List.filled_by(299, n => 1e-20 * F64(n)))
+  expect rising.warning() is not none
+
+  flat = rising.converted(each(1.0, -1.0), 1.0)
+  expect flat.warning() is none
+  expect_no_warning(flat, two_values(1.0, each(0.0, 2.0), 300, 3000)[299..])
+}
+
+test "three values of an exact tracker that round to two never warn" {
+  tracker = tracker_of([1.0, 0.3, 0.1 + 0.2]).converted(1.0, 32.0)
+  expect_no_warning(tracker, two_values(32.3, 33.0, 300, 3000)[2..])
+}
+
+test "two values too close to have a tolerance get one once they're moved apart" {
+  readings = two_values(0.0, F64.from_bits(1), 300, 3000)
+  earlier = each(3, 5, 301, 305)
+  tracker = tracker_of(readings[299..][..earlier]).converted(1e300, 0.0)
+  expect_no_warning(tracker, in_units(readings[299 + earlier..], 1e300, 0.0))
+}
+
+test "a level that's only flat after rounding is still seen past a spike" {
+  step = each(4.0, 0.5, -0.5, -4.0)
+  named = List.filled_by(12, n => 50.0 + step * F64(n))
+  var tracker = tracker_of([each(-1e6, 1e6)] + two_values(0.3, 0.1 + 0.2, 2, 26), named)
+  tracker.convert(1.0, 32.0)
+  for reading in gauge([(each(-2e6, 2e6), each(1, 5, 20))]) { tracker.add(reading) }
+  expect_shift_noticed(tracker, 32.3, each(60.0, 5.0))
+}
+
+test "a factor of 1 and an offset of 0 change no saved byte, whatever the readings" (
+  runs: List<(Reading, Run)>,
+) {
+  // The sum turns -0 into 0, as the ticket's formula says.
+  values = runs.first_items(each(1, 2, 4)).map(((reading, count)) => (reading.value() + 0.0, count))
+  tracker = tracker_of(gauge(values.filter(run => run.0.is_finite())))
+  expect tracker.converted(1.0, 0.0).save() == tracker.save()
+}
+
+test "a steady stream of two values never warns, whenever and however it's converted" (
+  values: (i8, i8),
+  units: (Reading, Reading),
+  period: Run,
+  earlier: Run,
+) {
+  (factor, offset) = (units.0.value(), units.1.value())
+  readings = two_values(F64(values.0), F64(values.1), period, 2000)
+  tracker = tracker_of(readings[..earlier]).converted(factor, offset) catch _ { return }
+
+  [low, high] = in_units([F64(values.0), F64(values.1)], factor, offset).sorted() else never
+  if not (low.is_finite() and high.is_finite()) { return }
+
+  // Values this close can warn with no conversion, as the next test shows.
+  if low < high and high.ordered_bits() - low.ordered_bits() < 1000 { return }
+  expect_no_warning(tracker, in_units(readings[earlier..], factor, offset))
+}
+
+// Markers have no room to move between such values. It's an open question in NOTES.md.
+test "two values that are neighboring floats warn after a conversion just as they do without one" {
+  readings = two_values(0.0, F64.from_bits(1), 3, 2000)
+  var converted = tracker_of([0.0]).converted(F64.from_bits(1), 0.0)
+  for reading in readings[1..] { converted.add(reading) }
+  expect converted.save() == tracker_of(readings).save() and converted.warning() is not none
+}
+
+test "no spike hides a shift, whether the conversion comes before it, in it or after it" (
+  levels: (Reading, Reading, Reading),
+  units: (Reading, Reading),
+  held: Run,
+  repeats: (Run, Run),
+) {
+  (factor, offset) = (units.0.value().abs(), units.1.value())
+  values = finite_values([levels.0, levels.1, levels.2])
+  [from, peak, to] = in_units(values, factor, offset).filter(it => it.is_finite()) else return
+  if factor == 0.0 { return }
+
+  (before, after) = each((0, 1), (1, 0), (5, 5), repeats)
+  var tracker = tracker_of(List.filled(held, values[0]) + List.filled(before, values[1]))
+  tracker.convert(factor, offset)
+  for _ in 0..after { tracker.add(peak) }
+  expect_shift_noticed(tracker, from, to)
+}

@@ -128,6 +128,21 @@ pub fn Tolerance.converted(self, conversion: Conversion) -> Tolerance? {
   Tolerance.of((width, latest, @run, conversion.apply(@level), conversion.apply(@earlier_level)))
 }
 
+// Refits a converted tolerance whose stream now has just these values, which may be equal. Its
+// width may have come from a change that has been rounded away, and be so narrow that the stream
+// would warn. Then either value may have become a flat level too, so both count as one.
+pub fn Tolerance.for_two_values(self, one: F64, other: F64) -> Tolerance {
+  proved require one.is_finite(), other.is_finite()
+
+  if one == other { return Tolerance { ..self, width: 0.0 } }
+
+  // This is the narrowest that `after` leaves it. A width that's nearly as wide is kept.
+  width = min(next_tolerance(0.0, one, other), (one - other).abs() * tolerance_share)
+  if @width * tolerance_growth >= width { return self }
+  earlier_level = if @latest == one { other } else { one }
+  Tolerance { ..self, width, level: @latest, earlier_level }
+}
+
 // The tolerance for a merge of streams. What they agree on is kept. Otherwise no stream's past is
 // the past of them all, so it takes the reading that they remember nearest to the median. That's
 // the level that a shift would leave p50 at. The median itself won't do, since it may be just off a
