@@ -1,14 +1,16 @@
-// Restores or merges a million trackers of a median and a 99th percentile, so that their memory can
-// be measured, or times one merge of many.
+// Restores, merges or converts a million trackers of a median and a 99th percentile, so that their
+// memory can be measured, or times one merge of many.
 import psquared { Layout, Tracker }
 import random
 
 const things = 1_000_000
 
+type Job = restore | merge | convert
+
 fn main() -> u8 {
   if Env.args() is [job, argument] and argument.to_int() is some(size) and size > 0 {
-    if job == "restore" or job == "merge" {
-      keep_a_million(job == "merge", size)
+    if Job.from_name(job) is some(kind) {
+      keep_a_million(kind, size)
       return 0
     }
 
@@ -18,7 +20,9 @@ fn main() -> u8 {
     }
   }
 
-  Log.line("usage: rollup restore READINGS | merge READINGS_PER_PART | time PARTS")
+  Log.line(
+    "usage: rollup restore READINGS | merge READINGS_PER_PART | convert READINGS | time PARTS"
+  )
   2
 }
 
@@ -29,17 +33,18 @@ fn drawn_tracker(layout: Layout, readings: Int, edit rng: random.Rng) -> Tracker
 }
 
 // Each takes more readings afterward, since a row of markers that wasn't full could then grow.
-fn keep_a_million(is_merge: Bool, readings: Int) {
+fn keep_a_million(job: Job, readings: Int) {
   layout = Layout.new([50.0, 99.0])
   var rng = random.new(1)
   parts = [drawn_tracker(layout, readings, edit rng), drawn_tracker(layout, readings, edit rng)]
   saved = parts[0].save()
 
   var trackers = List.filled_by(things, _ => {
-    if is_merge { Tracker.merge(layout, parts) } else { Tracker.restore(layout, saved) }
+    if job is :merge { Tracker.merge(layout, parts) } else { Tracker.restore(layout, saved) }
   })
 
   for edit tracker in trackers {
+    if job is :convert { tracker.convert(1.8, 32.0) }
     for _ in 0..10 { tracker.add(100.0 * rng.float()) }
   }
 

@@ -1,5 +1,5 @@
 #!/usr/bin/env python3
-"""A million restored or merged trackers fit in 40 numbers each, and a large merge is quick."""
+"""A million restored, merged or converted trackers fit in 40 numbers each, and a merge is quick."""
 import os
 import subprocess
 import sys
@@ -18,7 +18,11 @@ def run(job, size):
 
 
 # The smaller sizes give exact trackers, whose rows of markers aren't full yet.
-for job, size, parts in [("restore", 5, 1), ("restore", 100, 1), ("merge", 3, 2), ("merge", 100, 2)]:
+for job, size, parts in [
+    ("restore", 5, 1), ("restore", 100, 1),
+    ("merge", 3, 2), ("merge", 100, 2),
+    ("convert", 5, 1), ("convert", 100, 1),
+]:
     report = run(job, size)
     assert report["readings"] == 1_000_000 * (parts * size + 10)
     assert report["peak bytes"] / 8 / 1_000_000 <= 40
