@@ -24,6 +24,27 @@ BadConversion is Shown {
 
 // Makes each reading so far count as `reading * factor + offset`. Later ones are in the new units.
 pub fn Tracker.convert(edit self, factor: F64, offset: F64) fails BadConversion {
+  claim succeeds == (old self).can_convert(factor, offset)
+  claim if fails { identical(self, old self) }
+  claim identical(@layout, old @layout)
+  claim @count() == (old self).count() and @is_exact() == (old self).is_exact()
+
+  // With the type's claims, this makes the ends exact, and every percentile of an exact tracker.
+  claim if succeeds {
+    identical(@readings, (old @readings).map(reading => reading * factor + offset))
+  }
+
+  // So the bins keep their counts, their edges are converted, and a warning carries on.
+  claim if succeeds {
+    every at, before in old @markers {
+      @markers[at].rank == before.rank
+        and (if not @is_exact() { @markers[at].height == before.height * factor + offset })
+        and (if @minimum() != @maximum() { identical(@markers[at].lag, before.lag) })
+    }
+  }
+
+  claim if succeeds and @minimum() == @maximum() { @warning() is none }
+
   if factor == 0.0 { fail :zero_factor }
   if not factor.is_finite() { fail :factor_not_finite }
   if not offset.is_finite() { fail :offset_not_finite }
@@ -35,6 +56,12 @@ pub fn Tracker.convert(edit self, factor: F64, offset: F64) fails BadConversion 
   first = conversion.apply(@markers[0].height)
   last = conversion.apply(@markers[@markers.size - 1].height)
   if not (first.is_finite() and last.is_finite()) { fail :overflow }
+
+  spec minimum = @markers[0].height
+  spec maximum = @markers[@markers.size - 1].height
+  proof keeps_between(conversion, minimum, minimum, maximum)
+  proof ends_stay_ends(@readings, minimum, maximum, conversion)
+  proof permutation_map(heights(@markers), @readings, reading => conversion.apply(reading))
 
   // In reverse, p99 is the old p1. Only an exact tracker knows where that is.
   if first > last and not @is_exact() { fail :reverses_order }
@@ -62,4 +89,18 @@ fn tally_of(markers: [Marker]) -> Size {
   maximum = markers[markers.size - 1].height
   if markers.any(marker => minimum < marker.height < maximum) { return 0 }
   markers.count(marker => marker.height == minimum)
+}
+
+spec fn Tracker.can_convert(self, factor: F64, offset: F64) -> Bool {
+  if factor == 0.0 or not factor.is_finite() or not offset.is_finite() { return false }
+  minimum = @minimum() else return true
+  maximum = @maximum() else return true
+
+  // Only forged bytes can put a remembered reading outside the ends.
+  (_, latest, _, level, earlier_level) = @tolerance.fields()
+  fits = every value in [minimum, maximum, latest, level, earlier_level] {
+    (value * factor + offset).is_finite()
+  }
+
+  fits and (factor > 0.0 or @is_exact() or minimum * factor + offset == maximum * factor + offset)
 }

@@ -3,7 +3,7 @@
 part moves, proofs/markers
 
 import ./lag { Lag }
-import ./units { Conversion }
+import ./units { Conversion, keeps_between }
 
 // Says that the `rank`th smallest reading, counting from 1, is about `height`.
 pub data Marker { height: F64, rank: Size, lag: Lag = Lag.new() }
@@ -97,9 +97,56 @@ pub fn insert(edit markers: List<Marker>, reading: F64) {
 
 // Puts the heights in other units, lowest first. Ranks and evidence stay where they are.
 pub fn convert_heights(edit markers: [Marker], conversion: Conversion) {
+  proved require in_order(markers), markers.size > 0
+  proved require conversion.apply(markers[0].height).is_finite()
+  proved require conversion.apply(markers[markers.size - 1].height).is_finite()
+
+  claim in_order(markers)
+  claim is_permutation(heights(markers), heights(old markers).map(it => conversion.apply(it)))
+  claim every at, before in old markers {
+    source = (old markers)[if conversion.factor < 0.0 { markers.size - 1 - at } else { at }]
+    identical(markers[at], Marker { ..before, height: conversion.apply(source.height) })
+  }
+
   var converted = markers.map(marker => conversion.apply(marker.height))
   if conversion.factor < 0.0 { converted.reverse() }
-  for at, height in converted { markers[at].height = height }
+
+  spec before = markers
+  spec top = markers.size - 1
+  prove every at in 0..=top { conversion.apply(before[at].height).is_finite() } by {
+    keeps_between(conversion, before[0].height, before[at].height, before[top].height)
+  }
+
+  prove every high in 0..=top {
+    every low in 0..high { converted[low] <= converted[high] }
+  } by {
+    if conversion.factor < 0.0 {
+      keeps_between(
+        conversion,
+        before[0].height,
+        before[top - high].height,
+        before[top - low].height,
+      )
+    } else {
+      keeps_between(conversion, before[0].height, before[low].height, before[high].height)
+    }
+  }
+
+  for at, height in converted {
+    invariant every done in 0..at {
+      identical(markers[done], Marker { ..before[done], height: converted[done] })
+    }
+
+    invariant every later in at..markers.size { identical(markers[later], before[later]) }
+
+    markers[at].height = height
+  }
+
+  prove identical(heights(markers), converted)
+  prove identical(
+    heights(before).map(it => conversion.apply(it)),
+    before.map(marker => conversion.apply(marker.height)),
+  )
 }
 
 // Notes which side of each inner marker a reading landed on. The ends are exact, so they can't lag.

@@ -9,7 +9,7 @@ pub module
 
 must only panic explicitly
 
-part converting, merging, saving, proofs/merging, proofs/saving
+part converting, merging, saving, proofs/converting, proofs/merging, proofs/saving
 
 import bytes { Bytes }
 import crc
@@ -21,7 +21,7 @@ import ./markers {
   is_on_line, moved_by_method, rank_of_percentile, watch_for_lag,
 }
 import ./pooling { count_up_to, place_markers }
-import ./units { Conversion }
+import ./units { Conversion, keeps_between }
 
 pub type Layout = layout.Layout
 pub type BadPercentile = layout.BadPercentile

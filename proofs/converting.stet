@@ -1,0 +1,27 @@
+// A lemma about converted readings.
+
+part of psquared
+
+// The ends are still the ends, though a negative factor swaps them.
+proof fn ends_stay_ends(readings: [F64], minimum: F64, maximum: F64, conversion: Conversion) {
+  require is_smallest(minimum, readings), is_largest(maximum, readings)
+  require conversion.apply(minimum).is_finite(), conversion.apply(maximum).is_finite()
+
+  spec converted = readings.map(reading => conversion.apply(reading))
+  spec swaps = conversion.factor < 0.0
+  claim is_smallest(conversion.apply(if swaps { maximum } else { minimum }), converted)
+  claim is_largest(conversion.apply(if swaps { minimum } else { maximum }), converted)
+
+  first = conversion.apply(minimum)
+  last = conversion.apply(maximum)
+  count_of_identical(readings, minimum)
+  count_of_identical(readings, maximum)
+  count_of_identical(converted, first)
+  count_of_identical(converted, last)
+  prove converted.count_of(first) > 0 and converted.count_of(last) > 0
+  prove every at, value in converted {
+    if swaps { last <= value <= first } else { first <= value <= last }
+  } by {
+    keeps_between(conversion, minimum, readings[at], maximum)
+  }
+}
