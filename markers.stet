@@ -108,45 +108,14 @@ pub fn convert_heights(edit markers: [Marker], conversion: Conversion) {
     identical(markers[at], Marker { ..before, height: conversion.apply(source.height) })
   }
 
+  proof heights_keep_their_order(markers, conversion)
+  spec unsorted = heights(markers).map(it => conversion.apply(it))
+
   var converted = markers.map(marker => conversion.apply(marker.height))
+  prove identical(unsorted, converted)
   if conversion.factor < 0.0 { converted.reverse() }
-
-  spec before = markers
-  spec top = markers.size - 1
-  prove every at in 0..=top { conversion.apply(before[at].height).is_finite() } by {
-    keeps_between(conversion, before[0].height, before[at].height, before[top].height)
-  }
-
-  prove every high in 0..=top {
-    every low in 0..high { converted[low] <= converted[high] }
-  } by {
-    if conversion.factor < 0.0 {
-      keeps_between(
-        conversion,
-        before[0].height,
-        before[top - high].height,
-        before[top - low].height,
-      )
-    } else {
-      keeps_between(conversion, before[0].height, before[low].height, before[high].height)
-    }
-  }
-
-  for at, height in converted {
-    invariant every done in 0..at {
-      identical(markers[done], Marker { ..before[done], height: converted[done] })
-    }
-
-    invariant every later in at..markers.size { identical(markers[later], before[later]) }
-
-    markers[at].height = height
-  }
-
+  for at, height in converted { markers[at].height = height }
   prove identical(heights(markers), converted)
-  prove identical(
-    heights(before).map(it => conversion.apply(it)),
-    before.map(marker => conversion.apply(marker.height)),
-  )
 }
 
 // Notes which side of each inner marker a reading landed on. The ends are exact, so they can't lag.

@@ -14,11 +14,13 @@ proof fn ends_stay_ends(readings: [F64], minimum: F64, maximum: F64, conversion:
 
   first = conversion.apply(minimum)
   last = conversion.apply(maximum)
-  count_of_identical(readings, minimum)
-  count_of_identical(readings, maximum)
+
+  // The converted minimum is among the converted readings.
   count_of_identical(converted, first)
+
+  // So is the converted maximum.
   count_of_identical(converted, last)
-  prove converted.count_of(first) > 0 and converted.count_of(last) > 0
+
   prove every at, value in converted {
     if swaps { last <= value <= first } else { first <= value <= last }
   } by {

@@ -1,4 +1,4 @@
-// Lemmas about the straight lines that join the markers.
+// Lemmas about the straight lines that join the markers, and about converted heights.
 
 part of markers
 
@@ -88,5 +88,26 @@ pub proof fn interpolation_is_accurate(low: F64, high: F64, share: F64) {
     prove (high - mean).abs() <= rounding
   } else {
     prove interpolated(low, high, share) == height
+  }
+}
+
+// If the ends convert to finite heights, so do the rest, in the same order or else in reverse.
+proof fn heights_keep_their_order(markers: [Marker], conversion: Conversion) {
+  require in_order(markers), markers.size > 0
+  require conversion.apply(markers[0].height).is_finite()
+  require conversion.apply(markers[markers.size - 1].height).is_finite()
+
+  claim every marker in markers { conversion.apply(marker.height).is_finite() } by {
+    keeps_between(conversion, markers[0].height, marker.height, markers[markers.size - 1].height)
+  }
+
+  claim every high in 0..markers.size {
+    every low in 0..high {
+      first = conversion.apply(markers[low].height)
+      last = conversion.apply(markers[high].height)
+      if conversion.factor < 0.0 { last <= first } else { first <= last }
+    }
+  } by {
+    keeps_between(conversion, markers[0].height, markers[low].height, markers[high].height)
   }
 }
