@@ -190,6 +190,28 @@ test "in any layout, a converted tracker keeps up with one that always had the n
   }
 }
 
+test "whatever the floats, a merge's estimates are converted, unless an end overflows" (
+  streams: List<List<Reading>>,
+  units: (Reading, Reading),
+) {
+  [factor, offset] = finite_values([units.0, units.1]) else return
+  if factor <= 0.0 { return }
+
+  parts = streams.first_items(3).map(stream => tracker_of(finite_values(stream)))
+  before = Tracker.merge(usual_layout(), parts + [tracker_of(waits(8))])
+  ends = [before.estimate(0.0), before.estimate(100.0)]
+  if not in_units(ends, factor, offset).all(end => end.is_finite()) {
+    return expect_refused(before, factor, offset, :overflow)
+  }
+
+  after = before.converted(factor, offset).restored()
+  largest = max(max(-ends[0], ends[1]) * factor, offset.abs())
+  for whole in 0..=100 {
+    expected = before.estimate(F64(whole)) * factor + offset
+    expect (after.estimate(F64(whole)) - expected).abs() <= 1e-14 * largest + F64.from_bits(2)
+  }
+}
+
 test "a merge can be converted twice, and remembers its flat levels in the new units" {
   readings = gauge([(20.0, 100), (30_000.0, 10), (60.0, each(1, 5, 10))])
   merged = Tracker.merge(usual_layout(), List.filled(2, tracker_of(readings)))
@@ -297,4 +319,20 @@ test "no spike hides a shift, whether the conversion comes before it, in it or a
   tracker.convert(factor, offset)
   for _ in 0..after { tracker.add(peak) }
   expect_shift_noticed(tracker, from, to)
+}
+
+// README.md gives this as its example.
+test "a later reading that's a rounding away from a converted level is a third value" {
+  readings = two_values(20.3, 25.0, 50, 1000)
+  var converted = tracker_of(readings).converted(1.8, 32.0)
+  var native = tracker_of(in_units(readings, 1.8, 32.0))
+  expect converted.minimum() == 68.53999999999999
+
+  for reading in two_values(68.54, 77.0, 50, 500) {
+    converted.add(reading)
+    native.add(reading)
+    expect converted.warning() == native.warning()
+  }
+
+  expect converted.warning() is not none
 }
