@@ -45,6 +45,11 @@ pub fn Tracker.convert(edit self, factor: F64, offset: F64) fails BadConversion 
 
   claim if succeeds and @minimum() == @maximum() { @warning() is none }
 
+  // So `add` measures the next change in the new units.
+  claim if succeeds and @count() > 0 {
+    @tolerance.latest == (old @tolerance).latest * factor + offset
+  }
+
   if factor == 0.0 { fail :zero_factor }
   if not factor.is_finite() { fail :factor_not_finite }
   if not offset.is_finite() { fail :offset_not_finite }
