@@ -33,6 +33,7 @@ demo/main.stet is a longer example, with a stream that drifts.
 | `warning()` | Lists the named percentiles whose markers keep lagging behind the readings, in rising order, if any do. 0 and 100 never lag, and a layout that names nothing between them is watched as 50. |
 | `count()`, `minimum()`, `maximum()` | Are always exact. |
 | `is_exact()` | Says whether every percentile is still exact. |
+| `convert(factor, offset)` | Changes the tracker's units. Fails with `BadConversion`. |
 | `save()` | Returns the tracker as bytes. |
 | `Tracker.restore(layout, saved)` | Carries on just where a saved tracker was. Fails with `BadBytes` or `LayoutMismatch`. |
 | `Tracker.merge(layout, parts)` | Makes a new tracker of all the parts' readings. Fails with `LayoutMismatch`, or with `TooManyReadings` if there are more than 10^15. |
@@ -90,6 +91,40 @@ Each pair is the typical error of p50 and then of p99, as a share of the true va
 - **Merging two at a time,** into a running total, makes p99's error about two and a half times as large with a slow host or short streams. With like hosts it's hardly worse.
 - **A merge can't see between a part's markers.** It assumes a smooth curve there. In the last row, a fifth of the waits are a thousand times the rest, and the fleet's p99 falls between two of the slow host's markers, at the edge of that gap. Name a few more percentiles if your waits come in clusters.
 - A part whose markers were dragged off by wild readings passes its error on. A merge's markers move as slowly as those of any long stream, so one that starts far off can warn on steady readings.
+
+## Changing units
+`convert(factor, offset)` makes each reading x so far count as x × factor + offset, with the product rounded first and then the sum. Later readings are in the new units.
+
+```stet
+import stats/psquared { Layout, Tracker }
+
+fn main() {
+  var gauge = Tracker.new(Layout.new([50.0, 99.0]))
+  for celsius in [10.0, 20.0, 30.0] { gauge.add(celsius) }
+
+  gauge.convert(1.8, 32.0)  // It's in Fahrenheit from here on.
+  gauge.add(77.0)
+
+  // This prints "p50 = 72.5" and "p99 = 85.7".
+  for estimate in gauge.estimates() {
+    Console.print("p{estimate.percent} = {estimate.value.to_fixed(1)}")
+  }
+}
+```
+
+The count, the layout and the bins' counts stay as they were, and an exact tracker stays exact. Apart from rounding, the tracker carries on as if it had always had the new units, and so does a warning that stands or is building up. Any tracker can be converted, and then be saved, merged or converted again. A tracker doesn't know its units, so bring all the parts to the same ones before you merge them.
+
+A refused conversion changes nothing. Even an empty tracker refuses the first three of these.
+
+| `BadConversion` | When it's refused |
+|-|-|
+| `zero_factor` | The factor is 0. |
+| `factor_not_finite` | The factor is a NaN or an infinity. |
+| `offset_not_finite` | The offset is a NaN or an infinity. |
+| `overflow` | A reading's product or sum would be too large for a float. |
+| `reverses_order` | The factor is negative, the tracker is no longer exact, and its converted readings aren't all equal. Its new p99 would be the old p1, and the markers can't be turned around. |
+
+**Rounding can matter where readings repeat.** 20.3 °C converts to 68.53999999999999 °F. If the gauge then says 68.54, that's a tiny change, which narrows the warning's tolerance. A steady gauge of two values can then warn for thousands of readings. That doesn't happen if the later readings come from the same formula.
 
 ## How far to trust it
 P-squared has no error bound. On the smooth, steady streams of 20,000 readings in the tests, the estimates are within a fifth of a percentile. It does worse on these:
@@ -164,7 +199,7 @@ A later drift still warns. Here the shift comes after 1,000 normal readings, wit
 | 100,000 standard deviations | 993 | 1,000 |
 
 ## What's proved
-These hold for every stream of floats, rounding and overflow included, and for restored and merged trackers too.
+These hold for every stream of floats, rounding and overflow included, and for restored, merged and converted trackers too.
 - Markers never fall out of order, and their heights stay finite.
 - After the start, `add` moves an inner marker in just two ways. It goes up a rank if the reading is below it. Then it steps one rank toward its ideal rank, if it's a whole rank or more away and the next rank is free. That step takes the curve's height if that lies strictly between its neighbors, and otherwise the straight line's.
 - The count, the minimum and the maximum are exact.
@@ -174,12 +209,15 @@ These hold for every stream of floats, rounding and overflow included, and for r
 - Each named percentile has a marker, and a tracker of n percentiles never has more than 2n + 3.
 - There's no warning while the percentiles are exact. After that, a warning lists just the named percentiles whose markers have enough evidence against them, in rising order, and once on that side. It never lists 0 or 100, or one that wasn't named, apart from 50 if none was named between them. If none has enough evidence, there's no warning.
 - Each time the readings change, the warning's tolerance is at most a twentieth of that change, however wild the earlier ones were. That the warning counts every reading further than that from a marker is only tested.
-- At any point after the first reading, ten readings of one level, any number of one spike and ten of another level leave that tolerance at most a twentieth of the shift, whatever came before. That the warning then names p50 is only tested.
+- At any point after the first reading, ten readings of one level, any number of one spike and ten of another level leave that tolerance at most a twentieth of the shift, whatever came before. That the warning then names p50 is only tested, and so is a conversion partway through.
 - Only a reading that isn't finite is refused, and it changes nothing.
 - Restoring a saved tracker under a matching layout gives back all that it stored, bit for bit, if it had at most 2^55 readings. A layout that doesn't match is refused as that.
 - Saved bytes with any one byte changed are refused as bad bytes, whatever the layout.
 - No bytes make restoring panic. Whatever it accepts has its markers in order, and its estimates between its minimum and maximum.
 - A merge succeeds just if every part's layout matches and there are at most 10^15 readings. Its count, minimum and maximum are those of all the parts' readings, and it starts with no warning and no evidence toward one.
+- A conversion keeps the count, the layout and whether the tracker is exact. The minimum and maximum are exactly those of the converted readings, and an exact tracker's markers are those readings, sorted. In any other, each bin's edges are the old ones converted, and it keeps its count.
+- A conversion keeps the evidence for a warning, unless the converted readings are all equal. Then there's no warning.
+- A conversion is refused in just the cases that are listed above, where an overflow is of the minimum, the maximum or one of the three readings that the warning remembers. A refused one changes nothing.
 - No index or sum goes out of range, apart from counts of readings. Those are checked at run time, and can reach 2^56.
 
 ## What's only tested
@@ -190,4 +228,6 @@ These hold for every stream of floats, rounding and overflow included, and for r
 - That bytes which are cut short or lengthened are refused, that they fit in 320, and that version 1's still open.
 - Where a merge that isn't exact puts its inner markers: that exact parts give true edges, that a lone part keeps its estimates, and that the parts' order doesn't matter.
 - That a merge sees past a spike, and doesn't warn on two values at regular intervals.
+- That a refused conversion gives the right reason, and that converted estimates are the old ones converted, apart from rounding.
+- That a converted tracker keeps up with one that always had its units, sees past a spike, and doesn't warn on two values at regular intervals. Two values that are only a few floats apart can warn, converted or not.
 - Accuracy, a merge's speed, and the memory that a million trackers take.
