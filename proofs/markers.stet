@@ -107,7 +107,5 @@ proof fn heights_keep_their_order(markers: [Marker], conversion: Conversion) {
       last = conversion.apply(markers[high].height)
       if conversion.factor < 0.0 { last <= first } else { first <= last }
     }
-  } by {
-    keeps_between(conversion, markers[0].height, markers[low].height, markers[high].height)
   }
 }
