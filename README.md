@@ -199,31 +199,44 @@ A later drift still warns. Here the shift comes after 1,000 normal readings, wit
 | 100,000 standard deviations | 993 | 1,000 |
 
 ## What's proved
-These hold for every stream of floats, rounding and overflow included, and for restored, merged and converted trackers too.
+These hold for every stream of floats, rounding and overflow included, and for restored, merged and converted trackers too. **Nothing here says that an estimate is close to the truth once a tracker isn't exact, or that a warning comes just when a stream drifts.** Those are only tested, and REVIEWS.md has cases where each goes wrong.
+
+**Readings and markers.** A marker has a rank among the sorted readings, and a height, which estimates the reading at that rank.
+- The count, the minimum and the maximum are exact.
+- Only a reading that isn't finite is refused, and it changes nothing.
+- Each named percentile has a marker, and a tracker of n percentiles never has more than 2n + 3.
 - Markers never fall out of order, and their heights stay finite.
 - After the start, `add` moves an inner marker in just two ways. It goes up a rank if the reading is below it. Then it steps one rank toward its ideal rank, if it's a whole rank or more away and the next rank is free. That step takes the curve's height if that lies strictly between its neighbors, and otherwise the straight line's.
-- The count, the minimum and the maximum are exact.
-- Until there are more readings than markers, the markers are those readings, sorted. A percentile is then the reading at its rank, or lies on the straight line between the two on either side. The rank is worked out in floats. For readings up to 1e50 in size, rounding leaves the value off that line by at most 1e-14 of the two readings' sizes added together, plus 1e-30.
-- Every estimate is read at its percentile's rank, off the straight line between the markers on either side, and p100 is the maximum. It lies between the minimum and the maximum, and a higher percentile never gets a lower one. `estimates()` gives the same values as `percentile()`.
-- The distribution's bins run from the minimum to the maximum with no gaps. There's one between each two markers, which counts the ranks between them, and those counts add up to the count.
-- Each named percentile has a marker, and a tracker of n percentiles never has more than 2n + 3.
-- There's no warning while the percentiles are exact. After that, a warning lists just the named percentiles whose markers have enough evidence against them, in rising order, and once on that side. It never lists 0 or 100, or one that wasn't named, apart from 50 if none was named between them. If none has enough evidence, there's no warning.
-- Each time the readings change, the warning's tolerance is at most a twentieth of that change, however wild the earlier ones were. That the warning counts every reading further than that from a marker is only tested.
-- At any point after the first reading, ten readings of one level, any number of one spike and ten of another level leave that tolerance at most a twentieth of the shift, whatever came before. That the warning then names p50 is only tested, and so is a conversion partway through.
-- Only a reading that isn't finite is refused, and it changes nothing.
-- Restoring a saved tracker under a matching layout gives back all that it stored, bit for bit, if it had at most 2^55 readings. A layout that doesn't match is refused as that.
-- Saved bytes with any one byte changed are refused as bad bytes, whatever the layout.
+- No index or sum goes out of range, apart from counts of readings. Those are checked at run time, and can reach 2^56.
+
+**Estimates**
+- Until there are more readings than markers, every percentile is exact. It's the reading at its rank, or lies on the straight line between the two on either side. The rank is worked out in floats. For readings up to 1e50 in size, rounding leaves the value off that line by at most 1e-14 of the two readings' sizes added together, plus 1e-30.
+- After that, an estimate is read at its percentile's rank, off the straight line between the markers on either side.
+- An estimate lies between the minimum and the maximum, p100 is the maximum, and a higher percentile never gets a lower estimate. `estimates()` gives the same values as `percentile()`.
+- The distribution's bins run from the minimum to the maximum with no gaps, and their counts add up to the count. There's one between each two markers, which counts the ranks between them.
+
+**Warnings.** A reading is evidence against a marker if it lands further from it than a tolerance.
+- There's no warning while the percentiles are exact. After that, there's one just when a named percentile's marker has enough evidence against it.
+- A warning lists just those percentiles, as too low or too high, in rising order and with no repeats in either list. It never lists 0 or 100. If none was named between those, 50 counts as named.
+- Each time the readings change, the tolerance is at most a twentieth of that change, however wild the earlier ones were.
+- At any point after the first reading, ten readings of one level, any number of one spike and ten of another level leave the tolerance at most a twentieth of the shift. That the warning then names p50 is only tested, and so is a merge or a conversion partway through.
+
+**Saving and merging**
+- Restoring a saved tracker under a matching layout gives back all that it stored, bit for bit, if it had at most 2^55 readings. Under any other layout, it fails with `LayoutMismatch`.
+- Saved bytes with any one byte changed fail with `BadBytes`, whatever the layout.
 - No bytes make restoring panic. Whatever it accepts has its markers in order, and its estimates between its minimum and maximum.
 - A merge succeeds just if every part's layout matches and there are at most 10^15 readings. Its count, minimum and maximum are those of all the parts' readings, and it starts with no warning and no evidence toward one.
-- A conversion keeps the count, the layout and whether the tracker is exact. The minimum and maximum are exactly those of the converted readings, and an exact tracker's markers are those readings, sorted. In any other, each bin's edges are the old ones converted, and it keeps its count.
-- A conversion keeps the evidence for a warning, unless the converted readings are all equal. Then there's no warning.
-- A conversion is refused in just the cases that are listed above, where an overflow is of the minimum, the maximum or one of the three readings that the warning remembers. A refused one changes nothing.
-- No index or sum goes out of range, apart from counts of readings. Those are checked at run time, and can reach 2^56.
+
+**Converting**
+- A conversion keeps the count, the layout and whether the tracker is exact. The minimum and maximum are exactly those of the converted readings.
+- An exact tracker then has the percentiles of the converted readings. In any other, each bin's edges are the old ones converted, and it keeps its count.
+- A conversion keeps the evidence for a warning, unless the converted readings are all equal. Then there's no warning. That it converts the tolerance, which judges later readings, is only tested.
+- A conversion is refused in just the cases under "Changing units". A tracker from forged bytes can also overflow in a reading that its warning remembers. A refused conversion changes nothing.
 
 ## What's only tested
 - That the layout's percentiles never fall, with a marker halfway between each two, so that it has all 2n + 3.
 - That the curve's formula is the paper's. It's compared with the paper's worked example, and `add` is compared with a plain version of its method, on many layouts and with readings that tie with markers.
-- The rest of the warning. Its evidence is compared with a plain version, it's tried after outliers and spikes of any size, and its rates are measured above.
+- The rest of the warning, including that it counts every reading beyond the tolerance. Its evidence is compared with a plain version, it's tried after outliers and spikes of any size, and its rates are measured above.
 - That two layouts match just if they name the same percentiles, apart from 0 and 100.
 - That bytes which are cut short or lengthened are refused, that they fit in 320, and that version 1's still open.
 - Where a merge that isn't exact puts its inner markers: that exact parts give true edges, that a lone part keeps its estimates, and that the parts' order doesn't matter.
