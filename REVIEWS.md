@@ -47,3 +47,58 @@ I used callers that aren't committed, and found no other bug.
 - 3,000 streams of small whole numbers, converted partway and compared with trackers that always had the new units. Their first few readings were also converted by a negative factor.
 - Those trackers' saved bytes, cut short at every length, and repeated twice. All were refused.
 - Merges of 2 to 20,000 parts in eleven shapes, against the sorted readings, and a merge's time with 1 to 99 percentiles.
+
+## 2027-01-08, a second review, at c9241a8
+The code is as it was for the review above, and so are the layout and the waits w(k). "True" is the exact percentile, as NOTES.md defines it.
+
+### Bug 3: one merge of accurate parts goes far wrong, with no warning, if most of a part's readings tie
+Unlike bug 1, this needs no running total. It happens with all the parts in one call, as README.md advises.
+
+**Input.** Let z(k) = max(0, w(k) - 40). That's a queue in which 86% of callers don't wait. Give each part to a tracker, and call `Tracker.merge` once.
+
+| The parts | Estimate | True | One tracker, of the readings shuffled | The merge |
+|-|-|-:|-:|-:|
+| 19 hosts with 50,000 z in a row each, and an idle host with 50,000 zeros | p99 | 50.9 | 51.0 | **0.35** |
+| The first 100,000 z, and a part of 200 zeros | p99 | 53.1 | 53.1 | **14.7** |
+| The first 100,080 z, twice | p99 | 53.1 | 53.0 | **23.5** |
+| min(w, 60) for the first 50,000 waits, and min(10 w, 60) for the next 50,000 | p50 | 36.2 | 36.3 | **60.0** |
+
+**The right answer** is near the true one. Every part is steady, and has its own p50 and p99 right. In the first row, each of the 19 hosts gives a p99 from 50 to 54. In the third, the tracker gives 53.1, and merging it with itself should leave that alone.
+
+**The program** puts p99 at under a hundredth of the truth, or the median at the timeout. `warning()` is none.
+- README.md admits an error of 39% where a percentile falls at the gap between two clusters. These readings have no gap, and are smooth around the percentile.
+- Without the ties, the same fleets merge well. With w for z, the first row gives 90.8 for a true 90.9. With no cap, the last gives 37.5 for 36.2.
+- Longer streams are worse. The first row with 2,000 readings a host gives 27.3 for a true 52.0.
+- The third row depends on the count. With 100,070 or 100,090 readings, it gives 53.1.
+- Naming more percentiles moves the error. With 50, 95 and 99, the first row has p99 right, but p95 is 0.06 for a true 18.9.
+
+### Bug 4: a smoothed gauge that has settled warns for good
+This looks like bug 2, but needs no conversion.
+
+**Input.** Add 1,000 readings of 20. Then, starting from x = 20, keep setting x = (x + 60) / 2 and adding x. That's a moving average of a level that has gone to 60. From the 53rd of these readings, each is exactly 60.
+
+**The right answer** is a warning that passes, since NOTES.md says that one "ends by itself once the named markers fit the readings again". If the gauge jumps straight to 60, it does end, after 3,112 readings.
+
+**The program** warns from the 21st reading, and without a break to the 10,000,000th, where I stopped. It then says that p50 and p99 are too low. They're 59.99999999999997 and 59.999999999999986, just as for the gauge that jumped. Averages that rise from 0 to 20, with weights of 0.5, 0.1 and 0.01 on the new value, never stop warning either.
+
+### Bug 5: two values at regular intervals warn, if they're near the largest float
+Few users will have such readings, but rule 10 has no limit on their size.
+
+**Input.** A million readings, of which every 200th is 1e308 and the rest are 0.
+
+**The right answer** is no warning, by rule 10. There's none with 1, 1e300 or 1e307 in place of 1e308.
+
+**The program** first warns at the 281,199th reading, and after 699,835 in all. It ends with p99 too high. If every 500th is 1e308 and the rest are -1e308, it first warns at the 3,402nd.
+
+### More known gaps that could hurt a user, for the owner to decide
+- **Frequent timeouts hide a fiftyfold slowdown.** Take 10,000 readings of 20 and then 5,000 of 1,000, with every tenth replaced by 30,000. It never warns, and p50 ends at 411.84, which is neither level. Without the timeouts, it warns after 21 readings of 1,000. NOTES.md says that the tolerance hides a drift smaller than itself, but README.md's limits on noticing a shift don't mention this.
+- **A warning can end while the estimate is far off.** Name only 99.9, and add 5,000 waits, and then the next 50,000 divided by 10. The last warning is after the 38,634th of those. p99.9 ends at 13.90 for a true 91.59, though README.md says of a drifting stream that estimates cover all of the readings.
+- **A steady gauge that's polled faster than it changes warns nearly all the time.** Add each of the first 2,000 waits ten times in a row. It warns after 18,930 of the 20,000 readings, and p99 ends at 168.76 for a true 98.53. Added once each, they never warn, and give 95.73. That follows from the rule for lag in NOTES.md, but README.md's table of false warnings has only independent readings, and doesn't say so.
+
+### What else I tried
+I installed the package in another project with `stet add`, as README.md says, and called it from there. I found no other bug.
+- Twenty shapes of 100,000 readings in six layouts, against the sorted readings. They included clock ticks, status codes, packet sizes, timestamps, and the smallest and largest floats. Each went to one tracker, and to a merge of 20 parts that then took 200,000 more.
+- Single merges in eight layouts, with parts of 6 to 1,000 readings, and with an idle, slow or failing host.
+- Rule 10 on about 95,000 streams of ordinary values, in lopsided layouts and with the rare value at different places in its period. Also on 6,000 drawn ones with periods up to 20,000, of which most began with a merge of uneven parts and a restore. Only huge values warned, as in bug 5.
+- 5,000 merges of exact parts, with both zeros, extreme floats, and percentiles one float apart. Every edge was a true reading, after a restore and with the parts reversed.
+- Layouts of 99, 999 and 9,999 percentiles, on 100,000 waits. The time grew in step with the layout.
