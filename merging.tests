@@ -285,3 +285,50 @@ test "p0 and p100 are the exact ends of even the largest merges" (rounds: List<C
     tracker.add(1.0)
   }
 }
+
+// The waits of a queue in which 86% of callers don't wait.
+fn queue(count: Size) -> List<F64> { waits(count).map(wait => max(0.0, wait - 40.0)) }
+
+test "an idle host doesn't sink the p99 of a fleet in which most waits are 0" {
+  (size, share, truth) = each((50_000, 0.05, 50.94), (2000, 0.1, 51.99))
+  hosts = parts_of(queue(19 * size) + List.filled(size, 0.0), size)
+  expect Tracker.merge(usual_layout(), hosts).is_within(99.0, share, of: truth)
+}
+
+test "a queue keeps its p99 when it's merged with itself, or with a few zeros" {
+  host = tracker_of(queue(100_080))
+  expect host.estimate(99.0).to_fixed(2) == "53.13"
+  expect host.doubled(1).is_within(99.0, 0.01, of: 53.13)
+
+  parts = [tracker_of(queue(100_000)), tracker_of(List.filled(200, 0.0))]
+  expect Tracker.merge(usual_layout(), parts).is_within(99.0, 0.02, of: 53.06)
+}
+
+test "a host that mostly times out doesn't make the timeout the median of two" {
+  var readings = waits(100_000)
+  for edit wait in readings[50_000..] { wait *= 10.0 }
+  hosts = parts_of(readings.map(wait => min(wait, 60.0)), 50_000)
+  expect 30.0 <= Tracker.merge(usual_layout(), hosts).estimate(50.0) <= 50.0
+}
+
+fn running_total(parts: [Tracker]) -> Tracker {
+  var total = tracker_of([])
+  for part in parts { total = Tracker.merge(usual_layout(), [total, part]) }
+  total
+}
+
+test "a running total of capped waits keeps its median" {
+  (parts, size, truth) = each((1440, 10, 13.84), (10_000, 5, 13.88))
+  capped = waits(parts * size).map(wait => min(wait, 60.0))
+  expect running_total(parts_of(capped, size)).is_within(50.0, 0.05, of: truth)
+}
+
+test "a running total of waits that are mostly 0 keeps its p99" {
+  readings = waits(100_000).map(wait => max(0.0, wait - 20.0))
+  expect running_total(parts_of(readings, 5)).is_within(99.0, 0.05, of: 73.13)
+}
+
+test "a running total of whole numbers keeps its p99" {
+  readings = waits(100_000).map(wait => (wait / 20.0).floor())
+  expect running_total(parts_of(readings, 5)).is_within(99.0, 0.05, of: 4.0)
+}
