@@ -332,3 +332,49 @@ test "a running total of whole numbers keeps its p99" {
   readings = waits(100_000).map(wait => (wait / 20.0).floor())
   expect running_total(parts_of(readings, 5)).is_within(99.0, 0.05, of: 4.0)
 }
+
+type Level = Int where 1 <= it <= 80
+
+// The ways that waits come to tie. Each can tie a few of them, or nearly all.
+type Tie = zero_up_to(Level) | capped_at(Level) | rounded_to(Level)
+
+fn Tie.apply(self, wait: F64) -> F64 {
+  match self {
+    :zero_up_to(level) => max(0.0, wait - F64(level))
+    :capped_at(level) => min(wait, F64(level))
+    :rounded_to(level) => F64(level) * (wait / F64(level)).floor()
+  }
+}
+
+// How far a merge of short parts may stray past the true readings. Even one tracker can fall well
+// between two values that repeat.
+fn Tie.slack(self) -> F64 {
+  if self is :rounded_to(level) { 0.6 * F64(level) } else { 1.5 }
+}
+
+test "however many readings tie, like parts merge to about the truth, at once or one by one" (
+  tie: Tie,
+) {
+  readings = waits(20_000).map(wait => tie.apply(wait))
+  rising = readings.sorted()
+  size = each(5, 20, 300, 2000)
+  parts = parts_of(readings, size)
+  slack = if size == 5 { tie.slack() / 10.0 } else { tie.slack() }
+  for merged in [Tracker.merge(usual_layout(), parts), running_total(parts)] {
+    // These are the true p45 and p55, and then p98.7 and p99.3.
+    expect rising[9000] - slack <= merged.estimate(50.0) <= rising[11_000] + slack
+    expect rising[19_740] - slack <= merged.estimate(99.0) <= rising[19_860] + slack
+  }
+}
+
+test "however many readings tie, a merge of a tracker's copies keeps its estimates" (
+  tie: Tie,
+  more: u8,
+  copies: Copies,
+) {
+  host = tracker_of(waits(20_000 + more).map(wait => tie.apply(wait)))
+  merged = Tracker.merge(usual_layout(), List.filled(copies, host))
+  for estimate in host.estimates() {
+    expect merged.estimate(estimate.percent).is_near(estimate.value, 0.5)
+  }
+}
