@@ -22,6 +22,7 @@ Each holds of a restored, merged or converted tracker too.
 13. No bytes, even forged ones, make restoring crash.
 14. A converted tracker's count is as before, and its minimum and maximum are exactly those of its converted readings.
 15. A refused conversion changes nothing.
+16. Merging like parts of one steady stream gives about the estimates of one tracker of it all, in one call or as a running total, however many readings tie.
 
 ## Other rules
 - A marker lags when readings keep landing on one side of it far more often than its rank allows. Lag in rank says nothing, since P-squared keeps a marker near its ideal rank however far a stream drifts.

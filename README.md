@@ -76,20 +76,27 @@ The result of either call shares the layout that it was given, and reports by it
 **A merge** starts with no warning, and can take more readings, be saved and be merged again. The order of its parts changes no estimate. It's exact while its readings don't outnumber the markers. Past that, if every part is exact, each bin's edge is a true reading at its rank. bench/rollup.stet merged 100,000 parts of p50 and p99 in about a second. More markers take longer: with twelve percentiles, as many parts took 50 seconds.
 
 ### How close a merge is
-Each pair is the typical error of p50 and then of p99, as a share of the true value, over 101 drawn fleets. The waits are exponential unless it says otherwise, and a slow host's are ten times as long. test/merge_errors.stet measures this table, and fails if it's out of date.
+Each pair is the typical error of p50 and then of p99, as a share of the true value, over 101 drawn fleets. The waits are exponential unless it says otherwise, and a slow host's are ten times as long. A cap is three times the usual mean, and "n/a" is where the true value is 0. test/merge_errors.stet measures this table, and fails if it's out of date.
 
 | The fleet | Averaging the estimates | One merge | Merging two at a time |
 |-|-:|-:|-:|
 | 100 like hosts of 300 | 0.3%, 0.7% | 0.2%, 3.4% | 0.2%, 3.4% |
 | 20 hosts of 2,000, one slow | 36.0%, 58.6% | 0.2%, 2.8% | 0.2%, 7.1% |
-| 1,000 streams of 20 | 6.0%, 25.7% | 0.3%, 0.2% | 0.4%, 0.5% |
-| 100 like hosts of 300, lognormal | 0.4%, 6.3% | 0.2%, 8.9% | 0.2%, 9.1% |
-| 20 hosts of 2,000, one slow, lognormal | 35.9%, 38.7% | 0.2%, 6.3% | 0.3%, 15.2% |
-| 20 hosts of 2,000, one slow, two clusters | 41.9%, 11.4% | 1.2%, 39.3% | 1.8%, 42.2% |
+| 1,000 streams of 20 | 6.0%, 25.7% | 0.3%, 0.2% | 0.3%, 0.5% |
+| 100 like hosts of 300, lognormal | 0.4%, 6.3% | 0.2%, 9.0% | 0.2%, 9.2% |
+| 20 hosts of 2,000, one slow, lognormal | 35.9%, 38.7% | 0.2%, 6.9% | 0.3%, 15.9% |
+| 20 hosts of 2,000, one slow, two clusters | 41.9%, 11.4% | 1.4%, 27.3% | 2.3%, 33.5% |
+| 100 like hosts of 300, 86% zeros | n/a, 1.2% | n/a, 2.0% | n/a, 1.7% |
+| 20 hosts of 2,000, one idle, 86% zeros | n/a, 3.3% | n/a, 1.0% | n/a, 1.1% |
+| 2 hosts of 2,000, one idle, 86% zeros | n/a, 32.9% | n/a, 18.0% | n/a, 18.0% |
+| 1,000 streams of 20, capped | 5.8%, 9.5% | 0.4%, 0.0% | 0.3%, 0.0% |
+| 2 hosts of 2,000, one slow, capped | 2.5%, 0.0% | 18.3%, 0.0% | 18.3%, 0.0% |
 
 - **Averaging is far off if the hosts differ, or their streams are short.** If they're all alike, its p99 is a little closer than a merge's.
 - **Merging two at a time,** into a running total, makes p99's error about two and a half times as large with a slow host or short streams. With like hosts it's hardly worse.
-- **A merge can't see between a part's markers.** It assumes a smooth curve there. In the last row, a fifth of the waits are a thousand times the rest, and the fleet's p99 falls between two of the slow host's markers, at the edge of that gap. Name a few more percentiles if your waits come in clusters.
+- **A merge can't see between a part's markers.** It assumes a smooth curve there. With two clusters, a fifth of the waits are a thousand times the rest, and the fleet's p99 falls between two of the slow host's markers, at the edge of that gap. Name a few more percentiles if your waits come in clusters.
+- **Next to readings that tie, that guess is typically a fifth off,** as in the two rows with 2 hosts. With a timeout of 60 and one slow host of two, a true median of 36 comes out as 43. At worst it's anywhere between the parts' markers on either side.
+- **Like parts merge well, however many readings tie,** in one call or as a running total. But a short part's markers stop short of a value that repeats, and a merge inherits that. Whole numbers can come out half a unit off. If one wait in fifty is a timeout of 30,000, parts of 100 put p99 at about 18,500.
 - A part whose markers were dragged off by wild readings passes its error on. A merge's markers move as slowly as those of any long stream, so one that starts far off can warn on steady readings.
 
 ## Changing units
@@ -239,7 +246,7 @@ These hold for every stream of floats, rounding and overflow included, and for r
 - The rest of the warning, including that it counts every reading beyond the tolerance. Its evidence is compared with a plain version, it's tried after outliers and spikes of any size, and its rates are measured above.
 - That two layouts match just if they name the same percentiles, apart from 0 and 100.
 - That bytes which are cut short or lengthened are refused, that they fit in 320, and that version 1's still open.
-- Where a merge that isn't exact puts its inner markers: that exact parts give true edges, that a lone part keeps its estimates, and that the parts' order doesn't matter.
+- Where a merge that isn't exact puts its inner markers: that exact parts give true edges, that like parts stay close however many readings tie, that a lone part keeps its estimates, and that the parts' order doesn't matter.
 - That a merge sees past a spike, and doesn't warn on two values at regular intervals.
 - That a refused conversion gives the right reason, and that converted estimates are the old ones converted, apart from rounding.
 - That a converted tracker keeps up with one that always had its units, sees past a spike, and doesn't warn on two values at regular intervals. Two values that are only a few floats apart can warn, converted or not.

@@ -47,8 +47,9 @@ pub fn Tracker.merge(take layout: Layout, parts: [Tracker]) -> Tracker
   } else if parts.first_where(part => part.count() == count) is some(only) {
     only.markers.map(marker => Marker { ..marker, lag: Lag.new() })
   } else {
+    slopes = parts.map(part => slopes_of(part.markers))
     place_markers(layout.marker_percents(), count, minimum, maximum, height => {
-      total_up_to(parts, height)
+      total_up_to(parts, slopes, height)
     })
   }
 
@@ -100,8 +101,9 @@ fn ends(parts: [Tracker]) -> (F64, F64) {
   (minimum, maximum)
 }
 
-fn total_up_to(parts: [Tracker], height: F64) -> Size {
-  proved require all_readings(parts).size <= most_merged
+fn total_up_to(parts: [Tracker], slopes: [List<Slopes>], height: F64) -> Size {
+  proved require all_readings(parts).size <= most_merged, slopes.size == parts.size
+  proved require every at, part in parts { slopes[at].size == part.markers.size }
 
   claim result <= all_readings(parts).size
 
@@ -109,7 +111,7 @@ fn total_up_to(parts: [Tracker], height: F64) -> Size {
   for at, part in parts {
     invariant 0 <= total <= all_readings(parts[..at]).size
 
-    total += part.readings_up_to(height)
+    total += part.readings_up_to(slopes[at], height)
   }
 
   total
@@ -117,14 +119,16 @@ fn total_up_to(parts: [Tracker], height: F64) -> Size {
 
 // About how many readings are at or below a height. It's exact if the tracker is, or if it has had
 // just two values.
-fn Tracker.readings_up_to(self, height: F64) -> Size {
+fn Tracker.readings_up_to(self, slopes: [Slopes], height: F64) -> Size {
+  proved require slopes.size == @markers.size
+
   claim result <= @readings.size
 
   if @at_minimum > 0 and @markers is [lowest, .., highest] {
     if lowest.height <= height < highest.height { return @at_minimum }
   }
 
-  count_up_to(@markers, height)
+  count_up_to(@markers, slopes, height)
 }
 
 // How many of the parts' readings equal the minimum, or 0 if they have more than two values.
@@ -133,13 +137,18 @@ fn merged_tally(parts: [Tracker], minimum: F64, maximum: F64) -> Size {
 
   claim result <= all_readings(parts).size
 
-  for part in parts {
+  var tally = 0
+  for at, part in parts {
+    invariant 0 <= tally <= all_readings(parts[..at]).size
+
     for end in [part.minimum(), part.maximum()] {
       if end is some(value) and (part.at_minimum == 0 or minimum < value < maximum) { return 0 }
     }
+
+    if part.minimum() == minimum { tally += part.at_minimum }
   }
 
-  total_up_to(parts, minimum)
+  tally
 }
 
 // A marker for each reading of some exact parts, in a list that has room for a full row.

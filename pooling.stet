@@ -6,9 +6,18 @@
 
 import ./markers { Marker, has_no_evidence, ideal_rank, in_order }
 
+// Readings are taken to tie on one side of a marker if they lie this many times as thickly there as
+// on its other side. Equal heights won't do as a test, since markers only close in on a value that
+// repeats. A lower number would take a long tail for a tie.
+const tie_contrast = 30.0
+
+// How thickly the readings lie at a marker, as a multiple of their mean on the way down to one
+// neighbor, and of their mean on the way up to the other.
+pub data Slopes { down: F64, up: F64 }
+
 // About how many of a row's readings are at or below a height. It's exact if no rank is skipped.
-pub fn count_up_to(markers: [Marker], height: F64) -> Size {
-  proved require in_order(markers)
+pub fn count_up_to(markers: [Marker], slopes: [Slopes], height: F64) -> Size {
+  proved require in_order(markers), slopes.size == markers.size
 
   // Whatever the curve does, it never contradicts a marker.
   claim result <= (markers.last()?.rank else 0)
@@ -23,8 +32,8 @@ pub fn count_up_to(markers: [Marker], height: F64) -> Size {
   above = markers.get(next) else return below.rank
   share = bent(
     share_of_way(below.height, above.height, height),
-    start_slope: slope_at(below, toward: above, away_from: markers.get(next - 2)),
-    end_slope: slope_at(above, toward: below, away_from: markers.get(next + 1)),
+    start_slope: slopes[next - 1].up,
+    end_slope: slopes[next].down,
   )
 
   // Rounding could count the reading at `above`, which is known to be higher.
@@ -42,14 +51,57 @@ fn bent(share: F64, start_slope: F64, end_slope: F64) -> F64 {
   before / (before + after)
 }
 
-// How thickly the readings lie at a marker, as a multiple of their mean on the way to a neighbor.
-// It's judged from the gap on the marker's other side. If there's none, or its heights tie, it's 1.
-fn slope_at(marker: Marker, toward: Marker, away_from: Marker?) -> F64 {
-  behind = away_from else return 1.0
-  slope = share_of_way(F64(behind.rank), F64(toward.rank), F64(marker.rank))
-    / share_of_way(behind.height, toward.height, marker.height)
-  if slope.is_finite() { slope } else { 1.0 }
+// The slopes of a row's curve at each of its markers.
+pub fn slopes_of(markers: [Marker]) -> List<Slopes> {
+  claim result.size == markers.size
+
+  var smooth = List.filled(markers.size, Slopes { down: 1.0, up: 1.0 })
+  for at in 1..markers.size - 1 {
+    smooth[at] = Slopes {
+      down: smooth_slope(markers[at], toward: markers[at - 1], away_from: markers[at + 1]),
+      up: smooth_slope(markers[at], toward: markers[at + 1], away_from: markers[at - 1]),
+    }
+  }
+
+  var slopes = copy smooth
+  for at in 1..markers.size - 1 {
+    (below, own, above) = (smooth[at - 1], smooth[at], smooth[at + 1])
+
+    // A tie just past a neighbor counts too, since it spills into the gap on this side.
+    if below.ties_below() or own.ties_below() or own.ties_above() or above.ties_above() {
+      slopes[at] = own.limited(below, above)
+    }
+  }
+
+  slopes
 }
+
+// The slope toward a neighbor if the readings are smooth, which is judged from the gap on the
+// marker's other side. It's infinite if that gap's heights are equal.
+fn smooth_slope(marker: Marker, toward: Marker, away_from: Marker) -> F64 {
+  slope = share_of_way(F64(away_from.rank), F64(toward.rank), F64(marker.rank))
+    / share_of_way(away_from.height, toward.height, marker.height)
+  if slope.is_finite() { slope } else { F64.infinity() }
+}
+
+fn Slopes.ties_below(self) -> Bool { @up >= tie_contrast * @down }
+
+fn Slopes.ties_above(self) -> Bool { @down >= tie_contrast * @up }
+
+// A tie says nothing of how thickly the readings lie beside it, and its slope would draw all of the
+// next gap's readings in. So the slope at the gap's far end sets a limit.
+fn Slopes.limited(self, below: Slopes, above: Slopes) -> Slopes {
+  down = min(@down, steepest_start(below.up))
+  up = min(@up, steepest_start(above.down))
+
+  // Both sides shrink alike. At a kink, each merge would move the marker further one way than the
+  // other, and a running total would drift.
+  contrast = @up / @down
+  Slopes { down: min(down, up / contrast), up: min(up, down * contrast) }
+}
+
+// A curve that starts much more steeply than this has a hollow in its middle.
+fn steepest_start(end_slope: F64) -> F64 { 1.0 + 1.25 / end_slope }
 
 // How far a value is along the way from one number to another, from 0 to 1.
 fn share_of_way(from: F64, to: F64, value: F64) -> F64 {

@@ -2,17 +2,21 @@ fn row(positions: [(F64, Size)]) -> List<Marker> {
   positions.map(((height, rank)) => Marker { height, rank })
 }
 
+fn count_in_row(markers: [Marker], height: F64) -> Size {
+  count_up_to(markers, slopes_of(markers), height)
+}
+
 test "where no rank is skipped, the count goes up at each reading, ties included" {
   markers = row([(1.0, 1), (4.0, 2), (4.0, 3), (9.0, 4)])
-  expect [0.0, 1.0, 3.9, 4.0, 8.9, 9.0, 10.0].map(height => count_up_to(markers, height))
+  expect [0.0, 1.0, 3.9, 4.0, 8.9, 9.0, 10.0].map(height => count_in_row(markers, height))
     == [0, 1, 1, 3, 3, 4, 4]
-  expect count_up_to([], 1.0) == 0
+  expect count_in_row([], 1.0) == 0
 }
 
 test "evenly spread markers are joined by straight lines, however far apart they are" {
   unit = each(1.0, 1e-310, 1.7e308)
   markers = row([(-unit, 1), (0.0, 101), (unit, 201)])
-  expect [-0.745, 0.255, 0.905].map(share => count_up_to(markers, share * unit)) == [26, 126, 191]
+  expect [-0.745, 0.255, 0.905].map(share => count_in_row(markers, share * unit)) == [26, 126, 191]
 }
 
 test "in an exponential tail, the count is within two percentiles, where a line is nine off" {
@@ -21,7 +25,8 @@ test "in an exponential tail, the count is within two percentiles, where a line 
   }))
 
   for percent in 25..=99 {
-    expect (count_up_to(markers, -(1.0 - F64(percent) / 100.0).ln()) - 1000 * percent).abs() <= 2000
+    expect (count_in_row(markers, -(1.0 - F64(percent) / 100.0).ln()) - 1000 * percent).abs()
+      <= 2000
   }
 }
 
@@ -32,6 +37,6 @@ test "the count never falls as the height rises" (gaps: List<(u8, u16)>) {
     markers.push(top)
   }
 
-  counts = List.filled_by(501, n => count_up_to(markers, top.height * (F64(n) / 500.0).powi(3)))
+  counts = List.filled_by(501, n => count_in_row(markers, top.height * (F64(n) / 500.0).powi(3)))
   expect counts.is_sorted() and counts.last() == top.rank
 }

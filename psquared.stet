@@ -20,7 +20,7 @@ import ./markers {
   height_at, height_rises_with_rank, heights, ideal_rank, in_order, insert, is_interpolated,
   is_on_line, moved_by_method, rank_of_percentile, watch_for_lag,
 }
-import ./pooling { count_up_to, place_markers }
+import ./pooling { Slopes, count_up_to, place_markers, slopes_of }
 import ./units { Conversion, keeps_between }
 
 pub type Layout = layout.Layout
