@@ -318,6 +318,12 @@ test "a steady stream of two values never warns, however rare one is" (
   expect first_warning(readings) is none
 }
 
+test "two huge values at regular intervals never warn" {
+  (usual, period, count) = each((0.0, 200, 400_000), (-1e308, 500, 100_000))
+  readings = List.filled_by(count, at => if (at + 1) % period == 0 { 1e308 } else { usual })
+  expect first_warning(readings) is none
+}
+
 test "markers that crowd into a tail don't warn while they wait for room there" {
   named: List<F64> = each([90.0, 95.0, 99.0, 99.9, 99.99], [0.01, 0.1, 1.0, 5.0, 10.0])
   var tracker = Tracker.new(Layout.new(named))
