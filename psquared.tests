@@ -324,6 +324,15 @@ test "two huge values at regular intervals never warn" {
   expect first_warning(readings) is none
 }
 
+test "a steady stream of two values never warns, however large they are" (
+  usual: i8,
+  rare: i8,
+  period: Period,
+) {
+  readings = List.filled_by(20_000, at => F64(if (at + 1) % period == 0 { rare } else { usual }))
+  expect first_warning(readings.map(reading => reading / 128.0 * F64.max_value())) is none
+}
+
 test "markers that crowd into a tail don't warn while they wait for room there" {
   named: List<F64> = each([90.0, 95.0, 99.0, 99.9, 99.99], [0.01, 0.1, 1.0, 5.0, 10.0])
   var tracker = Tracker.new(Layout.new(named))
@@ -554,6 +563,29 @@ test "warnings don't depend on the readings' unit, or on where their zero is" {
   }
 
   expect plain.warning() is not none
+}
+
+// A power of two changes no rounding, so this asks for the very same answers.
+test "readings of up to half the largest float are followed just as small ones are" (
+  tenths: List<Tenths>,
+  values: (i8, i8, i8),
+  period: Period,
+  seed: u16,
+) {
+  huge = F64(1.0).ldexp(1016)
+  named = as_percents(tenths.first_items(3))
+  var small = tracker_of([], named), large = tracker_of([], named), rng = random.new(seed)
+  is_mixed = each(false, true)
+  for at in 0..3000 {
+    usual = if is_mixed and rng.chance(0.5) { values.0 } else { values.1 }
+    reading = F64(if at % period == 0 { values.2 } else { usual }) + 0.5
+    small.add(reading)
+    large.add(reading * huge)
+    expect large.warning() == small.warning()
+  }
+
+  expect large.distribution().map(bin => (bin.high / huge, bin.count))
+    == small.distribution().map(bin => (bin.high, bin.count))
 }
 
 // The evidence against one side of a marker, after one more reading. It shares no code with
