@@ -16,7 +16,7 @@ Each holds of a restored, merged or converted tracker too.
 7. A reading that's refused changes nothing, and no finite reading is refused.
 8. A warning never lists a percentile that wasn't named, apart from 50 when none was named between 0 and 100.
 9. If p50 is tracked in a layout of up to twelve percentiles, and stays nearer an old flat level through 100 readings of a new one, the warning names it, however large the one spike between them was.
-10. A steady stream of two values never warns, if one of them comes at regular intervals.
+10. A steady stream of two values never warns, if one of them comes at regular intervals, however large they are.
 11. A restored tracker gives just the answers that the saved one would have, now and after any further readings.
 12. A merge's count, minimum and maximum are exactly those of all its parts' readings.
 13. No bytes, even forged ones, make restoring crash.

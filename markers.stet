@@ -5,6 +5,10 @@ part moves, proofs/markers
 import ./lag { Lag }
 import ./units { Conversion, keeps_between }
 
+// This makes any height small enough to be multiplied by a rank. It's a power of two, so it changes
+// no rounding.
+const shrink = F64(1.0).ldexp(-64)
+
 // Says that the `rank`th smallest reading, counting from 1, is about `height`.
 pub data Marker { height: F64, rank: Size, lag: Lag = Lag.new() }
 
@@ -198,7 +202,7 @@ fn shifted(marker: Marker, toward: Marker, away_from: Marker) -> Marker {
     result.height == step_height(position(marker), position(toward), position(away_from))
   }
 
-  // A curve that overflowed fails this test too.
+  // A curve that's past the largest float fails this test too.
   curved = curved_height(marker, toward, away_from)
   fits = min(toward.height, away_from.height) < curved < max(toward.height, away_from.height)
   Marker {
@@ -210,11 +214,20 @@ fn shifted(marker: Marker, toward: Marker, away_from: Marker) -> Marker {
 
 // The height one rank along the parabola through a marker and both of its neighbors.
 fn curved_height(marker: Marker, toward: Marker, away_from: Marker) -> F64 {
+  step = curved_step(marker, toward, away_from, scale: 1.0)
+  if step.is_finite() { return marker.height + step }
+
+  // A huge slope times a count of ranks can overflow, though the step itself is small.
+  marker.height + curved_step(marker, toward, away_from, scale: shrink) / shrink
+}
+
+// How far that parabola rises in one rank, if each height is multiplied by `scale`.
+fn curved_step(marker: Marker, toward: Marker, away_from: Marker, scale: F64) -> F64 {
   ahead = ranks_apart(marker, toward)
   behind = ranks_apart(marker, away_from)
-  slope_ahead = (toward.height - marker.height) / ahead
-  slope_behind = (marker.height - away_from.height) / behind
-  marker.height + ((behind + 1.0) * slope_ahead + (ahead - 1.0) * slope_behind) / (ahead + behind)
+  slope_ahead = (toward.height * scale - marker.height * scale) / ahead
+  slope_behind = (marker.height * scale - away_from.height * scale) / behind
+  ((behind + 1.0) * slope_ahead + (ahead - 1.0) * slope_behind) / (ahead + behind)
 }
 
 // The height one rank along the straight line from a marker to its neighbor.

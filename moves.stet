@@ -86,13 +86,20 @@ spec fn step_height(from: Position, toward: Position, away_from: Position) -> F6
   }
 }
 
-// The paper's formula. Its terms are in the code's order, since another order rounds differently.
+// The paper's formula. Where that would overflow, it's worked out on heights divided by 2^64.
 spec fn parabolic(from: Position, toward: Position, away_from: Position) -> F64 {
+  scale = 1.0 / 18_446_744_073_709_551_616.0
+  plain = rise(from, toward, away_from, 1.0)
+  from.height + if plain.is_finite() { plain } else { rise(from, toward, away_from, scale) / scale }
+}
+
+// Its terms are in the code's order, since another order rounds differently.
+spec fn rise(from: Position, toward: Position, away_from: Position, scale: F64) -> F64 {
   ahead = gap(from, toward)
   behind = gap(from, away_from)
-  slopes = (behind + 1.0) * ((toward.height - from.height) / ahead)
-    + (ahead - 1.0) * ((from.height - away_from.height) / behind)
-  from.height + slopes / (ahead + behind)
+  slopes = (behind + 1.0) * ((toward.height * scale - from.height * scale) / ahead)
+    + (ahead - 1.0) * ((from.height * scale - away_from.height * scale) / behind)
+  slopes / (ahead + behind)
 }
 
 spec fn gap(a: Position, b: Position) -> F64 { F64(max(a.rank - b.rank, b.rank - a.rank)) }
