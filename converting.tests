@@ -321,18 +321,16 @@ test "no spike hides a shift, whether the conversion comes before it, in it or a
   expect_shift_noticed(tracker, from, to)
 }
 
-// README.md gives this as its example.
-test "a later reading that's a rounding away from a converted level is a third value" {
-  readings = two_values(20.3, 25.0, 50, 1000)
-  var converted = tracker_of(readings).converted(1.8, 32.0)
-  var native = tracker_of(in_units(readings, 1.8, 32.0))
+test "a steady gauge doesn't warn when its converted level is a rounding away from its readings" {
+  converted = tracker_of(gauge([(20.3, 1000)])).converted(1.8, 32.0)
   expect converted.minimum() == 68.53999999999999
+  expect_no_warning(converted, List.filled(100_000, 68.54))
+}
 
-  for reading in two_values(68.54, 77.0, 50, 500) {
-    converted.add(reading)
-    native.add(reading)
-    expect converted.warning() == native.warning()
-  }
+test "nor does a gauge of two values" {
+  in_seconds = tracker_of(two_values(86.0, 186.0, 20, 1012)).converted(0.001, 0.0)
+  expect_no_warning(in_seconds, two_values(0.086, 0.186, 20, 4012)[1012..])
 
-  expect converted.warning() is not none
+  in_fahrenheit = tracker_of(two_values(20.3, 25.0, 50, 1000)).converted(1.8, 32.0)
+  expect_no_warning(in_fahrenheit, two_values(68.54, 77.0, 50, 5000))
 }

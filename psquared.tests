@@ -333,6 +333,12 @@ test "a steady stream of two values never warns, however large they are" (
   expect first_warning(readings.map(reading => reading / 128.0 * F64.max_value())) is none
 }
 
+test "two neighboring floats at regular intervals never warn" {
+  next = F64(1.5).nextafter(2.0)
+  expect first_warning(List.filled_by(100_000, at => if at % 20 == 19 { next } else { 1.5 }))
+    is none
+}
+
 test "markers that crowd into a tail don't warn while they wait for room there" {
   named: List<F64> = each([90.0, 95.0, 99.0, 99.9, 99.99], [0.01, 0.1, 1.0, 5.0, 10.0])
   var tracker = Tracker.new(Layout.new(named))
@@ -529,6 +535,12 @@ test "whatever came before the old level, a spike doesn't hide the shift" (
   history = gauge(runs.filter(run => run.0.is_finite()))
   readings = history + gauge([(F64(from), 1000), (peak, each(1, 5, repeats))])
   expect_shift_noticed(tracker_of(readings), F64(from), F64(to))
+}
+
+test "a shift of a billionth is noticed" {
+  (from, to) = each((20.0, 20.000001), (1e9, 1e9 + 1.0))
+  expect tracker_of(gauge([(from, 1000), (to, 100)])).warning() is some(warning)
+    and warning.too_low.has(50.0)
 }
 
 test "a shift of the smallest float is noticed too" {
