@@ -1,3 +1,5 @@
+import random
+
 fn Tracker.converted(self, factor: F64, offset: F64) -> Tracker {
   var tracker = self
   tracker.convert(factor, offset)
@@ -290,13 +292,14 @@ test "a steady stream of two values never warns, whenever and however it's conve
   [low, high] = in_units([F64(values.0), F64(values.1)], factor, offset).sorted() else never
   if not (low.is_finite() and high.is_finite()) { return }
 
-  // Values this close can warn with no conversion, as the next test shows.
-  if low < high and high.ordered_bits() - low.ordered_bits() < 1000 { return }
+  // Values this small and close can warn with no conversion, as the next test shows.
+  are_tiny = -1e-300 < low and high < 1e-300
+  if are_tiny and low < high and high.ordered_bits() - low.ordered_bits() < 1000 { return }
   expect_no_warning(tracker, in_units(readings[earlier..], factor, offset))
 }
 
-// Markers have no room to move between such values. It's an open question in NOTES.md.
-test "two values that are neighboring floats warn after a conversion just as they do without one" {
+// Markers have no room to move between such values, and rule 10 leaves them out.
+test "two of the smallest floats warn after a conversion just as they do without one" {
   readings = two_values(0.0, F64.from_bits(1), 3, 2000)
   var converted = tracker_of([0.0]).converted(F64.from_bits(1), 0.0)
   for reading in readings[1..] { converted.add(reading) }
@@ -333,4 +336,61 @@ test "nor does a gauge of two values" {
 
   in_fahrenheit = tracker_of(two_values(20.3, 25.0, 50, 1000)).converted(1.8, 32.0)
   expect_no_warning(in_fahrenheit, two_values(68.54, 77.0, 50, 5000))
+}
+
+type Floats = Int where 0 <= it <= 2000
+
+// Moves each reading by up to so many floats. Two that were equal stay within a trillionth.
+fn jittered(readings: [F64], most: Floats, edit rng: random.Rng) -> List<F64> {
+  readings.map(reading => {
+    if reading == 0.0 { 0.0 } else { F64.from_bits(reading.bits() + u64(rng.below(most + 1))) }
+  })
+}
+
+test "however each reading is rounded, one or two values never warn, merged or not" (
+  values: (i8, i8),
+  most: Floats,
+  period: Run,
+  turn: Run,
+  seed: u16,
+) {
+  (usual, rare) = (F64(values.0), F64(each(values.0, values.1)))
+  var rng = random.new(seed)
+  readings = jittered(two_values(usual, rare, period, 20 * turn + 5000), most, edit rng)
+  expect_no_warning(tracker_of([]), readings)
+
+  merged = Tracker.merge(usual_layout(), parts_of(readings[..20 * turn], turn))
+  expect_no_warning(merged, readings[20 * turn..])
+}
+
+test "two values never warn, however few floats are between them" (
+  usual: Reading,
+  apart: Int,
+  period: Run,
+) {
+  value = usual.value()
+  rare = F64.from_bits(value.bits() +% u64.wrap(apart % each(10, 10_000, 1_000_000)))
+  if not (value.abs() >= 1e-300 and value.is_finite() and rare.is_finite()) { return }
+  expect_no_warning(tracker_of([]), two_values(value, rare, period, 5000))
+}
+
+test "however each reading is rounded, no spike hides a shift of over two trillionths" (
+  level: i8,
+  most: Floats,
+  repeats: Run,
+  seed: u16,
+) {
+  from = F64(level) + 0.5
+  to = from + from.abs() * each(3e-12, -1e-9, 1e-6, -0.01)
+  var rng = random.new(seed)
+  runs = gauge([(from, 1000), (30_000.0, each(1, repeats))]).first_items(each(1000, 2000))
+  var tracker = tracker_of(jittered(runs, most, edit rng))
+  for reading in jittered(List.filled(100, to), most, edit rng) { tracker.add(reading) }
+
+  // A spike can drag p50 past the new level, which leaves it too high after a shift up.
+  offset = tracker.estimate(50.0) - to
+  if offset.abs() > (to - from).abs() / 2.0 and (offset < 0.0) == (from < to) {
+    expect tracker.warning() is some(warning)
+      and (if from < to { warning.too_low } else { warning.too_high }).has(50.0)
+  }
 }
