@@ -1,9 +1,7 @@
 # Notes
 
 ## Open questions about the spec
-- **Should a negative factor mirror a tracker that's no longer exact?** The ticket wants each estimate to be the old one converted. That would put p99 below p50, against rules 1 and 5. The true p99 is the old p1, which has no marker. So it's refused, whatever the layout. It's accepted where nothing clashes: if the tracker is exact, or its converted readings are all equal.
-- **Is it right to refuse a conversion that overflows?** The ticket doesn't list that. But an infinite minimum or maximum would break rule 5, and a capped one rule 14. So it's refused, even if only the product overflows.
-- **Should rule 10 cover two values that are only a few floats apart?** Such a stream can warn, converted or not, since markers have no room to move between its values. An example is 1.5, with the next float up as every twentieth reading. It's left so, because a tracker that's never converted has to keep its answers, and a wider tolerance would hide the smallest shifts, against rule 9.
+- **Is rule 16 meant for parts too short to have found a value that repeats?** If one wait in fifty is a timeout of 30,000, a part of 100 has no marker at the timeout but its maximum. Their merge puts p99 at about 18,500, and that of parts of 1,000 at 29,700. A cure would need more numbers in each tracker and a new saved version, so README.md gives it as a limit.
 
 ## Rules that always hold
 Each holds of a restored, merged or converted tracker too.
@@ -15,14 +13,15 @@ Each holds of a restored, merged or converted tracker too.
 6. A tracker never grows past its markers, however many readings it gets. One of p50 and p99 stays within 40 numbers.
 7. A reading that's refused changes nothing, and no finite reading is refused.
 8. A warning never lists a percentile that wasn't named, apart from 50 when none was named between 0 and 100.
-9. If p50 is tracked in a layout of up to twelve percentiles, and stays nearer an old flat level through 100 readings of a new one, the warning names it, however large the one spike between them was.
-10. A steady stream of two values never warns, if one of them comes at regular intervals, however large they are.
+9. If p50 is tracked in a layout of up to twelve percentiles, and stays nearer an old flat level through 100 readings of a new one, the warning names it, however large the one spike between them was. That leaves out a p50 that's within a trillionth of the new level.
+10. A steady stream of two values never warns, if one of them comes at regular intervals, however large or close they are, unless both are under 1e-300 in size.
 11. A restored tracker gives just the answers that the saved one would have, now and after any further readings.
 12. A merge's count, minimum and maximum are exactly those of all its parts' readings.
 13. No bytes, even forged ones, make restoring crash.
 14. A converted tracker's count is as before, and its minimum and maximum are exactly those of its converted readings.
 15. A refused conversion changes nothing.
 16. Merging like parts of one steady stream gives about the estimates of one tracker of it all, in one call or as a running total, however many readings tie.
+17. A change the size of a rounding never sets off a warning or keeps one going, and any larger shift between flat levels is noticed.
 
 ## Other rules
 - A marker lags when readings keep landing on one side of it far more often than its rank allows. Lag in rank says nothing, since P-squared keeps a marker near its ideal rank however far a stream drifts.
@@ -33,6 +32,7 @@ Each holds of a restored, merged or converted tracker too.
 - An estimate is read at its percentile's ideal rank, on the straight line between the markers on either side. The paper returns the marker's own height, which is far too low for a high percentile of a short stream. Once a marker has caught up with its ideal rank, the two differ by less than one rank's worth.
 - Percentiles may be named in any order. A repeat, 0 and 100 cost no marker, and a layout that names none still tracks the middle.
 - A curve that would land exactly on a neighbor is replaced too. That goes by its height after rounding.
+- Readings that each move by a trillionth or less are one flat level, however far that takes them. They're still evidence against a marker that they leave behind.
 - A reading that ties with an inner marker counts as above it, as in the paper.
 - A bin counts the reading at its upper edge, and the first bin counts the minimum as well.
 - A reading is no evidence of lag if it's within a tolerance of the marker. That's a twentieth of the latest change from one reading to the next, but each change can widen it by half at most. It keeps streams of whole numbers from warning. It hides a drift that's smaller than that.
@@ -41,7 +41,7 @@ Each holds of a restored, merged or converted tracker too.
 - Restoring and merging refuse even an empty tracker whose layout doesn't match. Damaged bytes are refused as damaged, whatever the layout.
 - Later releases have to open the bytes that this one saves.
 - A merge keeps the flat levels that its parts agree on. Where they differ, its old level is the reading that they remember nearest to its median. Its tolerance starts as the narrowest of theirs.
-- A part that has had just two values is counted exactly in a merge, as an exact part is. Rule 10 needs that.
+- A part that has had just two values is counted exactly in a merge, as an exact part is. Rule 10 needs that. Rule 17 needs a reading to count as one of the two if it's within a trillionth of it, and within a hundredth of the gap between them. So such a merge's estimates can be off by that much.
 - Saved bytes that give a count over 2^55 are refused as damaged. That's years of readings past the largest merge, and it leaves a restored tracker room to keep counting.
 - A conversion takes the tolerance and the flat levels into the new units too. It's refused as an overflow if forged bytes gave a level that overflows.
 - A conversion's rounding can make different readings equal. If that leaves one value, or two in an exact tracker, it carries on as a stream of just those, with no warning. Rule 10 needs that. A tracker that isn't exact can't tell that three values have become two, so it still treats them as three.

@@ -131,7 +131,7 @@ A refused conversion changes nothing. Even an empty tracker refuses the first th
 | `overflow` | A reading's product or sum would be too large for a float. |
 | `reverses_order` | The factor is negative, the tracker is no longer exact, and its converted readings aren't all equal. Its new p99 would be the old p1, and the markers can't be turned around. |
 
-**Rounding can matter where readings repeat.** 20.3 °C converts to 68.53999999999999 °F. If the gauge then says 68.54, that's a tiny change, which narrows the warning's tolerance. A steady gauge of two values can then warn for thousands of readings. That doesn't happen if the later readings come from the same formula.
+**A conversion's rounding doesn't warn.** 20.3 °C converts to 68.53999999999999 °F, and the gauge may then say 68.54. For the warning, a difference of at most a trillionth of the larger number's size is no change and no evidence. Near 0 a conversion's rounding can exceed that, as when 273.16 K becomes 0.010000000000047748 °C and the gauge then says 0.01. A steady gauge can then warn, unless its later readings come from the same formula.
 
 ## How far to trust it
 P-squared has no error bound. On the smooth, steady streams of 20,000 readings in the tests, the estimates are within a fifth of a percentile. It does worse on these:
@@ -183,7 +183,8 @@ When a long normal stream shifts by one standard deviation, it nearly always war
 | p50 and p99 | 1,000 | 1,000 | 75 |
 
 ### A shift between flat levels
-Say a gauge holds one value, spikes, and then holds another. If you track p50, and it stays nearer the old level through 100 readings of the new one, the warning names it. The spike can be of any size, and its value can repeat. A flat level is ten equal readings in a row, or the stream's first value. There are two limits:
+Say a gauge holds one value, spikes, and then holds another. If you track p50, and it stays nearer the old level through 100 readings of the new one, the warning names it. The spike can be of any size, and its value can repeat. A flat level is ten equal readings in a row, or the stream's first value. There are three limits:
+- A shift of a trillionth of the larger level's size, or less, is taken for rounding and needn't warn.
 - **A spike of several different values can still hide the shift,** if two or more of them are held long enough to be flat levels themselves.
 - A layout of more than a dozen percentiles can miss a shift early in a stream, while its markers are still spreading out. There's never a warning while `is_exact()` is true.
 
@@ -222,11 +223,11 @@ These hold for every stream of floats, rounding and overflow included, and for r
 - An estimate lies between the minimum and the maximum, p100 is the maximum, and a higher percentile never gets a lower estimate. `estimates()` gives the same values as `percentile()`.
 - The distribution's bins run from the minimum to the maximum with no gaps, and their counts add up to the count. There's one between each two markers, which counts the ranks between them.
 
-**Warnings.** A reading is evidence against a marker if it lands further from it than a tolerance.
+**Warnings.** A reading is evidence against a marker if it lands further from it than a tolerance, and than a trillionth of the larger one's size.
 - There's no warning while the percentiles are exact. After that, there's one just when a named percentile's marker has enough evidence against it.
 - A warning lists just those percentiles, as too low or too high, in rising order and with no repeats in either list. It never lists 0 or 100. If none was named between those, 50 counts as named.
-- Each time the readings change, the tolerance is at most a twentieth of that change, however wild the earlier ones were.
-- At any point after the first reading, ten readings of one level, any number of one spike and ten of another level leave the tolerance at most a twentieth of the shift. That the warning then names p50 is only tested, and so is a merge or a conversion partway through.
+- Each time the readings change by over a trillionth, the tolerance is at most a twentieth of that change, however wild the earlier ones were.
+- At any point after the first reading, ten readings of one level, any number of one spike and ten of another level leave the tolerance at most a twentieth of the shift. The levels have to be over a trillionth apart. A spike within a trillionth of one level may stand in for it, and one that's as near to both is left out. That the warning then names p50 is only tested, and so is a merge or a conversion partway through.
 
 **Saving and merging**
 - Restoring a saved tracker under a matching layout gives back all that it stored, bit for bit, if it had at most 2^55 readings. Under any other layout, it fails with `LayoutMismatch`.
@@ -243,11 +244,11 @@ These hold for every stream of floats, rounding and overflow included, and for r
 ## What's only tested
 - That the layout's percentiles never fall, with a marker halfway between each two, so that it has all 2n + 3.
 - That the curve's formula is the paper's. It's compared with the paper's worked example, and `add` is compared with a plain version of its method, on many layouts and with readings that tie with markers.
-- The rest of the warning, including that it counts every reading beyond the tolerance. Its evidence is compared with a plain version, it's tried after outliers and spikes of any size, and its rates are measured above.
+- The rest of the warning, including that it counts every reading beyond the tolerance, and that no rounding sets it off. Its evidence is compared with a plain version, it's tried after outliers and spikes of any size, and its rates are measured above.
 - That two layouts match just if they name the same percentiles, apart from 0 and 100.
 - That bytes which are cut short or lengthened are refused, that they fit in 320, and that version 1's still open.
 - Where a merge that isn't exact puts its inner markers: that exact parts give true edges, that like parts stay close however many readings tie, that a lone part keeps its estimates, and that the parts' order doesn't matter.
 - That a merge sees past a spike, and doesn't warn on two values at regular intervals.
 - That a refused conversion gives the right reason, and that converted estimates are the old ones converted, apart from rounding.
-- That a converted tracker keeps up with one that always had its units, sees past a spike, and doesn't warn on two values at regular intervals. Two values that are only a few floats apart can warn, converted or not.
+- That a converted tracker keeps up with one that always had its units, sees past a spike, and doesn't warn on two values at regular intervals. Two values that are both under 1e-300 in size can warn, converted or not.
 - Accuracy, a merge's speed, and the memory that a million trackers take.

@@ -82,7 +82,10 @@ pub fn Tracker.convert(edit self, factor: F64, offset: F64) fails BadConversion 
     @at_minimum = tally_of(@markers)
   }
 
-  if @at_minimum > 0 { @tolerance = @tolerance.for_two_values(first, last) }
+  if @at_minimum > 0 or not differ(first, last) {
+    @tolerance = @tolerance.for_two_values(first, last)
+  }
+
   @readings = proof_only(@readings.map(reading => conversion.apply(reading)))
 }
 
@@ -90,10 +93,16 @@ pub fn Tracker.convert(edit self, factor: F64, offset: F64) fails BadConversion 
 fn tally_of(markers: [Marker]) -> Size {
   proved require markers.size > 0
 
-  minimum = markers[0].height
-  maximum = markers[markers.size - 1].height
-  if markers.any(marker => minimum < marker.height < maximum) { return 0 }
-  markers.count(marker => marker.height == minimum)
+  claim result <= markers.size
+
+  whole = Ends { low: markers[0].height, high: markers[markers.size - 1].height }
+  for marker in markers {
+    if not (whole.is_at(whole.low, marker.height) or whole.is_at(whole.high, marker.height)) {
+      return 0
+    }
+  }
+
+  markers.count(marker => whole.is_at(whole.low, marker.height))
 }
 
 spec fn Tracker.can_convert(self, factor: F64, offset: F64) -> Bool {

@@ -25,6 +25,12 @@ const tolerance_growth = 1.5
 // nearly the same height would look like a small shift, and a steady stream would warn.
 const flat_run = 10
 
+// Whether two numbers are further apart than rounding would leave them, which is a trillionth of
+// the larger one's size. For the warning, any others are the same.
+pub fn differ(one: F64, other: F64) -> Bool {
+  (one - other).abs() > 1e-12 * max(one.abs(), other.abs())
+}
+
 // The evidence so far that a marker is too low, and that it's too high.
 pub type Lag { pub readonly too_low: F64, pub readonly too_high: F64 }
   claim 0.0 <= @too_low <= most_evidence and 0.0 <= @too_high <= most_evidence
@@ -71,7 +77,8 @@ pub type Tolerance {
   // How many times in a row the latest reading has come, up to `flat_run`.
   run: Size,
   // The last two flat levels. A spike that's held long enough is one too, so it takes two to see
-  // past it.
+  // past it. A level follows its readings as they creep by roundings, or those would add up to a
+  // tiny shift.
   level: F64,
   earlier_level: F64,
 }
@@ -106,14 +113,15 @@ pub fn Tolerance.of(fields: (F64, F64, Size, F64, F64)) -> Tolerance? {
 pub fn Tolerance.after(self, reading: F64) -> Tolerance {
   proved require reading.is_finite()
 
-  run = if reading == @latest { min(@run + 1, flat_run) } else { 1 }
+  run = if differ(reading, @latest) { 1 } else { min(@run + 1, flat_run) }
   var width = next_tolerance(@width, @latest, reading)
-  if run < flat_run or reading == @level {
-    return Tolerance { ..self, width, latest: reading, run }
+  if run < flat_run { return Tolerance { ..self, width, latest: reading, run } }
+  if not differ(reading, @level) {
+    return Tolerance { ..self, width, latest: reading, run, level: reading }
   }
 
   width = min(width, (reading - @level).abs() * tolerance_share)
-  if reading != @earlier_level {
+  if differ(reading, @earlier_level) {
     width = min(width, (reading - @earlier_level).abs() * tolerance_share)
   }
 
@@ -134,7 +142,9 @@ pub fn Tolerance.converted(self, conversion: Conversion) -> Tolerance? {
 pub fn Tolerance.for_two_values(self, one: F64, other: F64) -> Tolerance {
   proved require one.is_finite(), other.is_finite()
 
-  if one == other { return Tolerance { ..self, width: 0.0 } }
+  claim result.latest == @latest
+
+  if not differ(one, other) { return Tolerance { ..self, width: 0.0 } }
 
   // This is the narrowest that `after` leaves it. A width that's nearly as wide is kept.
   width = min(next_tolerance(0.0, one, other), (one - other).abs() * tolerance_share)
@@ -175,7 +185,7 @@ fn agreed<T: Equal + Copy>(values: [T]) -> T? {
 // an outlier would widen it enough to hide a drift, and a long run of one value would shrink it to
 // nothing.
 fn next_tolerance(tolerance: F64, previous: F64, reading: F64) -> F64 {
-  if reading == previous { return tolerance }
+  if not differ(reading, previous) { return tolerance }
 
   // Each is scaled first, since their plain difference could overflow.
   widest = (reading * tolerance_share - previous * tolerance_share).abs()

@@ -29,6 +29,15 @@ test "however long a lag lasted, it's soon over once the readings even out" {
   expect not Lag.new().after_rounds(10_000, [1.0]).after_rounds(41, [1.0, -1.0]).is_too_low()
 }
 
+test differ {
+  1e12, 1e12 - 1.0                  => false
+  1e12, 1e12 - 1.001                => true
+  -1e12 + 1.0, -1e12                => false
+  0.0, -0.0                         => false
+  0.0, F64.from_bits(1)             => true
+  F64.max_value(), -F64.max_value() => true
+}
+
 test "the tolerance starts as a twentieth of the first change" {
   expect next_tolerance(0.0, 10.0, each(30.0, -10.0)) == 1.0
   expect next_tolerance(0.0, F64.max_value(), -F64.max_value()).is_finite()

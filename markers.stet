@@ -2,7 +2,7 @@
 
 part moves, proofs/markers
 
-import ./lag { Lag }
+import ./lag { Lag, differ }
 import ./units { Conversion, keeps_between }
 
 // This makes any height small enough to be multiplied by a rank. It's a power of two, so it changes
@@ -134,7 +134,8 @@ pub fn watch_for_lag(edit markers: [Marker], count: Size, reading: F64, toleranc
   for at in 1..markers.size - 1 {
     edit marker = markers[at]
     share_below = F64(marker.rank) * share_per_rank
-    marker.lag = marker.lag.after(share_below, reading - marker.height, tolerance)
+    offset = if differ(reading, marker.height) { reading - marker.height } else { 0.0 }
+    marker.lag = marker.lag.after(share_below, offset, tolerance)
   }
 }
 

@@ -56,7 +56,7 @@ pub fn Tracker.merge(take layout: Layout, parts: [Tracker]) -> Tracker
   tolerances = parts.filter_map(part => if part.count() > 0 { part.tolerance } else { none })
   median = height_at(markers, ideal_rank(50.0, count))
   tolerance = Tolerance.merged(tolerances, minimum, median, maximum)
-  at_minimum = merged_tally(parts, minimum, maximum)
+  at_minimum = merged_tally(parts, Ends { low: minimum, high: maximum })
   Tracker { layout, markers, tolerance, at_minimum, readings: proof_only(all_readings(parts)) }
 }
 
@@ -124,15 +124,15 @@ fn Tracker.readings_up_to(self, slopes: [Slopes], height: F64) -> Size {
 
   claim result <= @readings.size
 
-  if @at_minimum > 0 and @markers is [lowest, .., highest] {
+  if @at_minimum > 0 and not @is_exact() and @markers is [lowest, .., highest] {
     if lowest.height <= height < highest.height { return @at_minimum }
   }
 
   count_up_to(@markers, slopes, height)
 }
 
-// How many of the parts' readings equal the minimum, or 0 if they have more than two values.
-fn merged_tally(parts: [Tracker], minimum: F64, maximum: F64) -> Size {
+// How many of the parts' readings are at the minimum, or 0 if they have more than two values.
+fn merged_tally(parts: [Tracker], whole: Ends) -> Size {
   proved require all_readings(parts).size <= most_merged
 
   claim result <= all_readings(parts).size
@@ -141,11 +141,9 @@ fn merged_tally(parts: [Tracker], minimum: F64, maximum: F64) -> Size {
   for at, part in parts {
     invariant 0 <= tally <= all_readings(parts[..at]).size
 
-    for end in [part.minimum(), part.maximum()] {
-      if end is some(value) and (part.at_minimum == 0 or minimum < value < maximum) { return 0 }
+    if part.ends() is some(own) {
+      tally += whole.tally(own, part.count(), part.at_minimum) else return 0
     }
-
-    if part.minimum() == minimum { tally += part.at_minimum }
   }
 
   tally

@@ -246,6 +246,19 @@ test "a merge of a steady stream of two values never warns, however rare one is"
   expect_steady_merge(F64(usual), F64(rare), period, phase, turn)
 }
 
+test "readings within a trillionth of each other still merge as what they are" {
+  two = List.filled_by(3000, at => if at % 50 == 0 { 1e15 + 1.0 } else { 1e15 })
+  expect_true_edges(Tracker.merge(usual_layout(), parts_of(two, 100)), two)
+
+  spread = each(500.0, 1500.0)
+  many = draw(:uniform, 3000, 1).map(share => 1e15 + spread * share)
+  median = Tracker.merge(usual_layout(), parts_of(many, 100)).estimate(50.0)
+  expect median.is_near(1e15 + spread / 2.0, 0.05 * spread)
+
+  rounded = List.filled_by(3000, at => [0.3, 0.1 + 0.2, 1.0][at % 3])
+  expect_true_edges(Tracker.merge(usual_layout(), parts_of(rounded, 6)), rounded)
+}
+
 type Value = Int where 0 <= it <= 2
 
 test "readings at the minimum are tallied until a third value comes, across merges too" (

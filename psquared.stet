@@ -13,7 +13,7 @@ part converting, merging, saving, proofs/converting, proofs/merging, proofs/savi
 
 import bytes { Bytes }
 import crc
-import ./lag { Lag, Tolerance }
+import ./lag { Lag, Tolerance, differ }
 import ./layout
 import ./markers {
   Marker, adjust, agrees_with, convert_heights, count_in, has_every_rank, has_no_evidence,
@@ -21,6 +21,7 @@ import ./markers {
   is_on_line, moved_by_method, rank_of_percentile, watch_for_lag,
 }
 import ./pooling { Slopes, count_up_to, place_markers, slopes_of }
+import ./tally { Ends }
 import ./units { Conversion, keeps_between }
 
 pub type Layout = layout.Layout
@@ -56,7 +57,7 @@ pub type Tracker {
   markers: List<Marker> = [],
   // The first reading starts this afresh.
   tolerance: Tolerance = Tolerance.new(0.0),
-  // How many readings equal the minimum, or 0 once a third value has come. (An optional would take
+  // How many readings are at the minimum, or 0 once a third value has come. (An optional would take
   // a 40th number.) It's only for a merge. Markers wander between two values, and a merge's would
   // move too slowly to come back before they set off a warning.
   at_minimum: Size = 0,
@@ -96,7 +97,7 @@ pub fn Tracker.add(edit self, reading: F64) fails NotFinite {
   // However wild the earlier readings were, two close ones in a row leave a narrow tolerance.
   spec previous = old @tolerance.latest
   claim if succeeds { identical(@tolerance.latest, reading) }
-  claim if succeeds and @readings.size > 1 and reading != previous {
+  claim if succeeds and @readings.size > 1 and differ(reading, previous) {
     @tolerance.width <= (reading * 0.05 - previous * 0.05).abs()
   }
 
@@ -109,7 +110,7 @@ pub fn Tracker.add(edit self, reading: F64) fails NotFinite {
 
   count = @count()
   @tolerance = if count == 0 { Tolerance.new(reading) } else { @tolerance.after(reading) }
-  if count == 0 or @at_minimum > 0 { tally_in(edit @at_minimum, @markers, reading) }
+  @at_minimum = @tally_with(reading)
 
   unused = @layout.marker_count() - @markers.size
   if unused > 0 {
@@ -125,18 +126,25 @@ pub fn Tracker.add(edit self, reading: F64) fails NotFinite {
   @readings = proof_only(@readings + [reading])
 }
 
-// Takes a reading into the tally of those that equal the minimum. A third value ends it.
-fn tally_in(edit tally: Size, markers: [Marker], reading: F64) {
-  minimum = markers.first()?.height else reading
-  maximum = markers.last()?.height else reading
-  if reading == minimum {
+// What the tally of readings at the minimum becomes with one more.
+fn Tracker.tally_with(self, reading: F64) -> Size {
+  claim result <= @readings.size + 1
+
+  own = @ends() else return 1
+  if @at_minimum == 0 and differ(own.low, own.high) { return 0 }
+
+  whole = Ends { low: min(own.low, reading), high: max(own.high, reading) }
+  var tally = whole.tally(own, @count(), @at_minimum) else return 0
+  if whole.is_at(whole.low, reading) {
     tally += 1
-  } else if minimum == maximum {
-    if reading < minimum { tally = 1 }
-  } else if reading != maximum {
-    tally = 0
+  } else if not whole.is_at(whole.high, reading) {
+    return 0
   }
+
+  tally
 }
+
+fn Tracker.ends(self) -> Ends? { Ends { low: try @minimum(), high: try @maximum() } }
 
 // How many readings there have been.
 pub fn Tracker.count(self) -> Size {

@@ -30,9 +30,14 @@ fn expect_same_answers(one: Tracker, other: Tracker) {
 }
 
 fn plain_tally(readings: [F64]) -> Int {
-  if Set.of(readings.map(reading => reading.bits())).size > 2 { return 0 }
-  minimum = readings.min()
-  readings.count(reading => reading == minimum)
+  minimum = readings.min() else return 0
+  maximum = readings.max() else return 0
+  counts = [minimum, maximum].map(end => readings.count(reading => {
+    rounding = 1e-12 * max(reading.abs(), end.abs())
+    (reading - end).abs() <= min(rounding, 0.01 * (maximum - minimum))
+  }))
+
+  if minimum == maximum or counts.sum() == readings.size { counts[0] } else { 0 }
 }
 
 type Shape = uniform | normal | exponential | lognormal
@@ -498,13 +503,15 @@ test "a spike down doesn't hide a shift up" {
   expect tracker.warning() is some(warning) and warning.too_low.has(50.0)
 }
 
-// Adds 100 readings of a new level. If p50 stays nearer the old one, the warning has to name it.
+// Adds 100 readings of a new level. If p50 stays nearer the old one, the warning has to name it,
+// unless it's within a trillionth of the new one too.
 fn expect_shift_noticed(take tracker: Tracker, from: F64, to: F64) {
   halfway = from / 2.0 + to / 2.0
   for _ in 0..100 {
     tracker.add(to)
     median = tracker.estimate(50.0)
     if not (from < to and median < halfway or from > to and median > halfway) { return }
+    if (median - to).abs() <= 1e-12 * max(median.abs(), to.abs()) { return }
   }
 
   expect tracker.warning() is some(warning)
