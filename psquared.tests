@@ -673,5 +673,33 @@ test "after a burst, the warning lasts until the last named marker has come back
   expect recovered.estimate(99.5) < 1.01 and recovered.warning() is none
 }
 
+// Each reading is worked out from the one before.
+fn glide(from: F64, count: Size, step: fn(F64) -> F64) -> List<F64> {
+  var value = from
+  List.filled_by(count, _ => {
+    value = step(value)
+    value
+  })
+}
+
+// A gauge holds `from` and then glides. The warning has to come, and to be over by the 10,000th.
+fn expect_warning_passes(from: F64, readings: [F64], named: [F64] = [50.0, 99.0]) {
+  var tracker = tracker_of(gauge([(from, 1000)]) + readings[..100], named)
+  expect tracker.warning() is some(warning)
+    and (if readings[99] > from { warning.too_low } else { warning.too_high }).has(50.0)
+
+  for reading in readings[100..9999] { tracker.add(reading) }
+  for reading in readings[9999..] {
+    tracker.add(reading)
+    expect tracker.warning() is none
+  }
+}
+
+test "a smoothed gauge's warning ends once it has settled" {
+  expect_warning_passes(20.0, glide(20.0, 100_000, x => (x + 60.0) / 2.0))
+  expect_warning_passes(0.0, glide(0.0, 100_000, x => 0.99 * x + 0.2))
+  expect_warning_passes(20.0, glide(20.0, 100_000, x => x / 2.0), named: [50.0])
+}
+
 expect "{DriftWarning { too_low: [99.0], too_high: [25.0] }}"
   == "markers lag behind recent readings: p99 is too low, p25 is too high"
