@@ -37,6 +37,8 @@ Each holds of a restored, merged or converted tracker too.
 - A bin counts the reading at its upper edge, and the first bin counts the minimum as well.
 - A reading is no evidence of lag if it's within a tolerance of the marker. That's a twentieth of the latest change from one reading to the next, but each change can widen it by half at most. It keeps streams of whole numbers from warning. It hides a drift that's smaller than that.
 - On reaching a new flat level, the tolerance narrows to a twentieth of the distance from each of the last two flat levels, unless that distance is 0. So two long spikes of nearly the same height can leave it narrow enough for a steady gauge to warn.
+- The tolerance also widens on reaching a flat level, if it's under half of what a jump there would have left. That's a twentieth of the distance from the median. If the readings' changes had faded to a hundred-millionth of their size or spread, it's from the furthest reading. Either way the last two flat levels limit it. So a cold first reading or an old outlier can end a smoothed gauge's warning early.
+- A glide that fades away within a hundred-millionth of one of those levels has come back to it, if it's still creeping or the median is on the far side. That's no shift.
 - A warning ends by itself once the named markers fit the readings again. The further out in a tail a marker is, the longer that takes.
 - Restoring and merging refuse even an empty tracker whose layout doesn't match. Damaged bytes are refused as damaged, whatever the layout.
 - Later releases have to open the bytes that this one saves.

@@ -188,6 +188,11 @@ Say a gauge holds one value, spikes, and then holds another. If you track p50, a
 - **A spike of several different values can still hide the shift,** if two or more of them are held long enough to be flat levels themselves.
 - A layout of more than a dozen percentiles can miss a shift early in a stream, while its markers are still spreading out. There's never a warning while `is_exact()` is true.
 
+### A gauge that settles
+A warning ends by itself once the markers have caught up. After 1,000 readings of 20, a jump to 60 warns for 3,112 readings. A gauge that glides there as a moving average stops warning about as soon, whatever the level, 0 included. It has to hold the level first, to within a trillionth from one reading to the next. These take longer:
+- **A slow decay toward 0,** where nothing is within a trillionth. With a weight of 0.99 on the old value, it keeps changing for 74,000 readings.
+- **A gauge that's rounded to a few places, or to single precision.** It can hold several levels on the way, or stop just short of an old one, and each is a small shift between flat levels.
+
 ### One wild outlier
 **Don't count on `warning()` to tell you of one.** These streams are lognormal (median 20, sigma 0.5), with one reading of 30,000 halfway. The short ones have the worst estimates, and none is warning at the end. A larger outlier does more harm for longer, so cap your readings first if they can be wild.
 
@@ -227,7 +232,7 @@ These hold for every stream of floats, rounding and overflow included, and for r
 - There's no warning while the percentiles are exact. After that, there's one just when a named percentile's marker has enough evidence against it.
 - A warning lists just those percentiles, as too low or too high, in rising order and with no repeats in either list. It never lists 0 or 100. If none was named between those, 50 counts as named.
 - Each time the readings change by over a trillionth, the tolerance is at most a twentieth of that change, however wild the earlier ones were.
-- At any point after the first reading, ten readings of one level, any number of one spike and ten of another level leave the tolerance at most a twentieth of the shift. The levels have to be over a trillionth apart. A spike within a trillionth of one level may stand in for it, and one that's as near to both is left out. That the warning then names p50 is only tested, and so is a merge or a conversion partway through.
+- At any point after the first reading, ten readings of one level, any number of one spike and ten of another level leave the tolerance at most a twentieth of the shift. The levels have to be over a trillionth apart. A spike within a trillionth of the old level stands in for it. Two cases are left out: a spike that's that near to the new level without equaling it, and a shift toward the median, but short of it, of under a hundred-millionth of the readings' size or spread. That the warning then names p50 is only tested, and so is a merge or a conversion partway through.
 
 **Saving and merging**
 - Restoring a saved tracker under a matching layout gives back all that it stored, bit for bit, if it had at most 2^55 readings. Under any other layout, it fails with `LayoutMismatch`.
@@ -244,7 +249,7 @@ These hold for every stream of floats, rounding and overflow included, and for r
 ## What's only tested
 - That the layout's percentiles never fall, with a marker halfway between each two, so that it has all 2n + 3.
 - That the curve's formula is the paper's. It's compared with the paper's worked example, and `add` is compared with a plain version of its method, on many layouts and with readings that tie with markers.
-- The rest of the warning, including that it counts every reading beyond the tolerance, and that no rounding sets it off. Its evidence is compared with a plain version, it's tried after outliers and spikes of any size, and its rates are measured above.
+- The rest of the warning, including that it counts every reading beyond the tolerance, that no rounding sets it off, and that it ends once a gauge has settled. Its evidence is compared with a plain version, it's tried after outliers and spikes of any size, and its rates are measured above.
 - That two layouts match just if they name the same percentiles, apart from 0 and 100.
 - That bytes which are cut short or lengthened are refused, that they fit in 320, and that version 1's still open.
 - Where a merge that isn't exact puts its inner markers: that exact parts give true edges, that like parts stay close however many readings tie, that a lone part keeps its estimates, and that the parts' order doesn't matter.

@@ -25,10 +25,19 @@ const tolerance_growth = 1.5
 // nearly the same height would look like a small shift, and a steady stream would warn.
 const flat_run = 10
 
-// Whether two numbers are further apart than rounding would leave them, which is a trillionth of
-// the larger one's size. For the warning, any others are the same.
+// The most that's put down to rounding, as a share of the larger number's size.
+const rounding = 1e-12
+
+// A glide has faded away once its changes are this share of the readings' size or spread. With much
+// more, a noisy gauge's last change would too often be this small by chance.
+const faint_share = 1e-8
+
+// Readings glided to a flat level if a jump would have left the tolerance this many times as wide.
+const glide_narrowing = 2.0
+
+// For the warning, two numbers that don't differ are the same.
 pub fn differ(one: F64, other: F64) -> Bool {
-  (one - other).abs() > 1e-12 * max(one.abs(), other.abs())
+  (one - other).abs() > rounding * max(one.abs(), other.abs())
 }
 
 // The evidence so far that a marker is too low, and that it's too high.
@@ -108,25 +117,84 @@ pub fn Tolerance.of(fields: (F64, F64, Size, F64, F64)) -> Tolerance? {
   Tolerance { width, latest, run, level, earlier_level }
 }
 
-// Takes in a later reading. A flat level has no changes of its own to narrow the tolerance, so its
-// distance from the last two levels does that, whatever came between them.
-pub fn Tolerance.after(self, reading: F64) -> Tolerance {
+// Takes in a later reading. `spread` is only asked for on reaching a flat level.
+pub fn Tolerance.after(self, reading: F64, spread: fn() -> Spread) -> Tolerance {
   proved require reading.is_finite()
 
   run = if differ(reading, @latest) { 1 } else { min(@run + 1, flat_run) }
-  var width = next_tolerance(@width, @latest, reading)
-  if run < flat_run { return Tolerance { ..self, width, latest: reading, run } }
-  if not differ(reading, @level) {
-    return Tolerance { ..self, width, latest: reading, run, level: reading }
+  if run < flat_run {
+    return Tolerance {
+      ..self,
+      width: next_tolerance(@width, @latest, reading),
+      latest: reading,
+      run,
+    }
   }
 
-  width = min(width, (reading - @level).abs() * tolerance_share)
-  if differ(reading, @earlier_level) {
-    width = min(width, (reading - @earlier_level).abs() * tolerance_share)
+  Tolerance {
+    width: if @run < flat_run { @settled_width(reading, spread()) } else { @width },
+    latest: reading,
+    run,
+    level: reading,
+    earlier_level: if differ(reading, @level) { @level } else { @earlier_level },
   }
-
-  Tolerance { width, latest: reading, run, level: reading, earlier_level: @level }
 }
+
+// The width once a reading has made a flat level. That has no changes of its own to narrow it, so
+// its distance from the last two levels does that, whatever came between them.
+fn Tolerance.settled_width(self, reading: F64, spread: Spread) -> F64 {
+  proved require reading.is_finite()
+
+  claim result >= 0.0
+  claim if differ(reading, @level) {
+    every level in [@level, @earlier_level] {
+      if @has_left(level, reading, spread) { result <= (reading - level).abs() * 0.05 }
+    }
+  }
+
+  var widest = F64.infinity()
+  if @has_left(@level, reading, spread) { widest = (reading - @level).abs() * tolerance_share }
+  if @has_left(@earlier_level, reading, spread) {
+    widest = min(widest, (reading - @earlier_level).abs() * tolerance_share)
+  }
+
+  // A glide's last changes are so small that the markers would never come that close.
+  width = if differ(reading, @level) { min(@width, widest) } else { @width }
+  jumped = min(widest, @width_after_jump(reading, spread))
+  if jumped > glide_narrowing * width { jumped } else { width }
+}
+
+// Whether a flat level is a shift from an old one. A glide back to that one can stop just short of
+// it, or be flat while it's still creeping there by roundings.
+fn Tolerance.has_left(self, level: F64, reading: F64, spread: Spread) -> Bool {
+  is_creeping = reading != @latest and @width <= 2.0 * rounding * width_for(0.0, reading)
+  is_back = spread.is_faint(@width, reading)
+    and spread.is_faint(width_for(level, reading), reading)
+    and (is_creeping or spread.is_past(level, reading))
+  differ(reading, level) and not is_back
+}
+
+// The width that the readings would have left if they had jumped to a flat level. The jump is from
+// the median, so that it still warns. But a glide that has faded away takes so long that the median
+// is nearly there, so that one's from the furthest reading.
+fn Tolerance.width_after_jump(self, reading: F64, spread: Spread) -> F64 {
+  if not spread.is_faint(@width, reading) { return next_tolerance(0.0, spread.median, reading) }
+  max(next_tolerance(0.0, spread.ends.0, reading), next_tolerance(0.0, spread.ends.1, reading))
+}
+
+// The heights of a row's first and last markers, of the ones next to those, and of the one that's
+// nearest the median.
+pub data Spread { ends: (F64, F64), inner: (F64, F64), median: F64 }
+
+// Whether a width is next to nothing for readings of this size or spread. That leaves out the ends,
+// which never forget an outlier.
+fn Spread.is_faint(self, width: F64, reading: F64) -> Bool {
+  furthest = max(width_for(@inner.0, reading), width_for(@inner.1, reading))
+  width <= faint_share * max(furthest, width_for(0.0, reading))
+}
+
+// Whether the median lies past the end of a step from one level to another.
+fn Spread.is_past(self, from: F64, to: F64) -> Bool { from < to < @median or @median < to < from }
 
 // The tolerance in other units, or none if a reading that it remembers would overflow. The width is
 // a distance, so it takes no offset.
@@ -187,7 +255,9 @@ fn agreed<T: Equal + Copy>(values: [T]) -> T? {
 fn next_tolerance(tolerance: F64, previous: F64, reading: F64) -> F64 {
   if not differ(reading, previous) { return tolerance }
 
-  // Each is scaled first, since their plain difference could overflow.
-  widest = (reading * tolerance_share - previous * tolerance_share).abs()
+  widest = width_for(previous, reading)
   if tolerance == 0.0 { widest } else { min(widest, tolerance * tolerance_growth) }
 }
+
+// Each is scaled first, since their plain difference could overflow.
+fn width_for(from: F64, to: F64) -> F64 { (to * tolerance_share - from * tolerance_share).abs() }

@@ -49,11 +49,20 @@ test "the tolerance narrows at once, widens by half at most, and ignores a repea
   expect next_tolerance(100.0, 10.0, 10.0) == 100.0
 }
 
+// The markers are all at the reading, so they widen nothing.
+fn Tolerance.next(self, reading: F64) -> Tolerance {
+  @after(reading, () => Spread {
+    ends: (reading, reading),
+    inner: (reading, reading),
+    median: reading,
+  })
+}
+
 // The width after each value has been held for so many readings, from a first reading of 20.
 fn width_after(runs: [(F64, Int)]) -> F64 {
   var tolerance = Tolerance.new(20.0)
   for (value, count) in runs {
-    for _ in 0..count { tolerance = tolerance.after(value) }
+    for _ in 0..count { tolerance = tolerance.next(value) }
   }
 
   tolerance.width
@@ -115,7 +124,7 @@ test "on runs of a few values, the tolerance follows a plain version" (picks: Li
 
 fn tolerance_of(first: F64, later: [F64]) -> Tolerance {
   var tolerance = Tolerance.new(first)
-  for reading in later { tolerance = tolerance.after(reading) }
+  for reading in later { tolerance = tolerance.next(reading) }
   tolerance
 }
 

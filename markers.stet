@@ -2,7 +2,7 @@
 
 part moves, proofs/markers
 
-import ./lag { Lag, differ }
+import ./lag { Lag, Spread, differ }
 import ./units { Conversion, keeps_between }
 
 // This makes any height small enough to be multiplied by a rank. It's a power of two, so it changes
@@ -136,6 +136,19 @@ pub fn watch_for_lag(edit markers: [Marker], count: Size, reading: F64, toleranc
     share_below = F64(marker.rank) * share_per_rank
     offset = if differ(reading, marker.height) { reading - marker.height } else { 0.0 }
     marker.lag = marker.lag.after(share_below, offset, tolerance)
+  }
+}
+
+// Where the readings lie, for a tolerance to measure a glide by.
+pub fn spread_of(markers: [Marker]) -> Spread {
+  proved require markers.size > 0
+
+  top = markers.size - 1
+  middle = markers.min_by(marker => (marker.rank - markers[top].rank / 2).abs()) else never
+  Spread {
+    ends: (markers[0].height, markers[top].height),
+    inner: (markers[min(1, top)].height, markers[max(top - 1, 0)].height),
+    median: middle.height,
   }
 }
 

@@ -18,7 +18,7 @@ import ./layout
 import ./markers {
   Marker, adjust, agrees_with, convert_heights, count_in, has_every_rank, has_no_evidence,
   height_at, height_rises_with_rank, heights, ideal_rank, in_order, insert, is_interpolated,
-  is_on_line, moved_by_method, rank_of_percentile, watch_for_lag,
+  is_on_line, moved_by_method, rank_of_percentile, spread_of, watch_for_lag,
 }
 import ./pooling { Slopes, count_up_to, place_markers, slopes_of }
 import ./tally { Ends }
@@ -103,13 +103,19 @@ pub fn Tracker.add(edit self, reading: F64) fails NotFinite {
 
   // So what proofs/lag.stet shows of a tolerance holds for a tracker's.
   claim if succeeds and @readings.size > 1 {
-    identical(@tolerance, (old @tolerance).after(reading))
+    spread = spread_of(old @markers)
+    identical(@tolerance, (old @tolerance).after(reading, () => spread))
   }
 
   if not reading.is_finite() { fail NotFinite { reading } }
 
   count = @count()
-  @tolerance = if count == 0 { Tolerance.new(reading) } else { @tolerance.after(reading) }
+  @tolerance = if count == 0 {
+    Tolerance.new(reading)
+  } else {
+    @tolerance.after(reading, () => spread_of(@markers))
+  }
+
   @at_minimum = @tally_with(reading)
 
   unused = @layout.marker_count() - @markers.size

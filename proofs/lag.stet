@@ -3,92 +3,131 @@
 part of lag
 
 // Whatever came before, ten readings of one level, any number of a spike and ten of another level
-// leave the tolerance no wider than a twentieth of the shift. A spike that's within a rounding of a
-// level is that level, so the shift may be measured to the spike.
+// leave the tolerance no wider than a twentieth of the shift. A spike that's within a rounding of
+// the old level is that level. Each of the three stretches asks for a spread once at most, and may
+// get any.
 pub proof fn no_spike_hides_a_shift(
   start: Tolerance,
   from: F64,
   spike: F64,
   repeats: Size,
   to: F64,
+  spreads: (Spread, Spread, Spread),
 ) {
   require from.is_finite(), spike.is_finite(), to.is_finite()
-  require differ(to, from), differ(spike, from) or differ(to, spike)
+  require differ(to, from), spike == to or differ(to, spike)
 
-  spec shifted = held(held(held(start, from, 10), spike, repeats), to, 10)
-  claim shifted.width <= (to - from).abs() * 0.05
-    or (not differ(spike, from) and shifted.width <= (to - spike).abs() * 0.05)
-    or (not differ(to, spike) and shifted.width <= (spike - from).abs() * 0.05)
+  spec flat = held(start, from, 10, spreads.0)
+  spec spiked = held(flat, spike, repeats, spreads.1)
+  spec old_level = if repeats > 0 and not differ(spike, from) { spike } else { from }
 
-  flat = held(start, from, 10)
-  spiked = held(flat, spike, repeats)
-  reaches_level(start, from, 10)
-  reaches_level(spiked, to, 10)
+  require spreads.2.shows_shift(old_level, to), spike != to or spreads.1.shows_shift(from, spike)
 
-  // The old level outlasts the spike, and narrows the tolerance at the new one.
-  if repeats == 0 {
-    narrows_at_level(spiked, from, to, to, 10)
-  } else if not differ(spike, from) {
-    follows_level(flat, spike, repeats)
-    narrows_at_level(spiked, spike, to, to, 10)
-  } else if not differ(to, spike) {
-    remembers_level(flat, from, spike, repeats)
-    narrows_at_level(flat, from, spike, spike, repeats)
-    narrows_at_level(spiked, from, to, spike, 10)
-  } else {
-    remembers_level(flat, from, spike, repeats)
-    narrows_at_level(spiked, from, to, to, 10)
+  claim held(spiked, to, 10, spreads.2).width <= (to - old_level).abs() * 0.05
+
+  // The old level is reached, outlasts the spike, and narrows the tolerance at the new one.
+  reaches_level(start, from, 10, spreads.0)
+  if spike == to {
+    narrows_at_level(flat, from, spike, repeats, spreads.1)
+    prove (to - from).abs() * 0.05 == (spike - from).abs() * 0.05
+    prove spiked.sees_shift(old_level, to)
+  } else if differ(spike, from) {
+    remembers_level(flat, from, spike, repeats, spreads.1)
+    prove spiked.level != to
+    prove spiked.sees_shift(old_level, to)
+  } else if repeats > 0 {
+    follows_level(flat, spike, repeats, spreads.1)
+    prove spiked.sees_shift(old_level, to)
   }
+
+  reaches_level(spiked, to, 10, spreads.2)
+  narrows_at_level(spiked, old_level, to, 10, spreads.2)
 }
 
-spec fn held(start: Tolerance, value: F64, count: Int) -> Tolerance {
+spec fn held(start: Tolerance, value: F64, count: Int, spread: Spread) -> Tolerance {
   require value.is_finite()
 
-  if count <= 0 { start } else { held(start, value, count - 1).after(value) }
-}
-
-// The shift from `from` has narrowed the tolerance, or will once the new level is flat. That level
-// reads as `to` or as `alike`.
-spec fn Tolerance.sees_shift(self, from: F64, to: F64, alike: F64) -> Bool {
-  if @level == to or @level == alike {
-    @run == flat_run
-      and (@width <= (to - from).abs() * 0.05 or @width <= (alike - from).abs() * 0.05)
+  if count <= 0 {
+    start
   } else {
-    @level == from or (@earlier_level == from and differ(to, @level))
+    held(start, value, count - 1, spread).after(value, () => spread)
   }
 }
 
-proof fn reaches_level(start: Tolerance, value: F64, count: Size) {
+// A faint step toward the median is taken for the end of a glide.
+spec fn Spread.shows_shift(self, from: F64, to: F64) -> Bool {
+  not (@is_past(from, to) and @is_faint(width_for(from, to), to))
+}
+
+// The shift from `from` to `to` has narrowed the tolerance, or will once `to` is a flat level.
+spec fn Tolerance.sees_shift(self, from: F64, to: F64) -> Bool {
+  if @level == to {
+    @run == flat_run and @width <= (to - from).abs() * 0.05
+  } else {
+    (@latest == to or differ(to, @latest))
+      and (@level == from or (@earlier_level == from and differ(to, @level)))
+  }
+}
+
+proof fn reaches_level(start: Tolerance, value: F64, count: Size, spread: Spread) {
   require value.is_finite(), count >= 1
 
-  claim held(start, value, count).latest == value
-  claim held(start, value, count).run >= min(count, flat_run)
+  claim held(start, value, count, spread).latest == value
+  claim held(start, value, count, spread).run >= min(count, flat_run)
 
-  if count > 1 { reaches_level(start, value, count - 1) }
+  if count > 1 { reaches_level(start, value, count - 1, spread) }
 }
 
-proof fn follows_level(start: Tolerance, value: F64, count: Size) {
+proof fn follows_level(start: Tolerance, value: F64, count: Size, spread: Spread) {
   require value.is_finite(), count >= 1, start.run == flat_run, not differ(value, start.latest)
 
-  claim held(start, value, count).run == flat_run and held(start, value, count).level == value
+  spec after = held(start, value, count, spread)
+  claim after.run == flat_run and after.level == value
 
-  if count > 1 { follows_level(start, value, count - 1) }
+  if count > 1 { follows_level(start, value, count - 1, spread) }
 }
 
-proof fn remembers_level(start: Tolerance, from: F64, spike: F64, count: Size) {
-  require spike.is_finite(), start.level == from, differ(spike, from)
+proof fn remembers_level(start: Tolerance, from: F64, spike: F64, count: Size, spread: Spread) {
+  require spike.is_finite(), start.run == flat_run, start.level == from, differ(spike, from)
 
-  spec after = held(start, spike, count)
-  claim after.level == from or (after.level == spike and after.earlier_level == from)
+  spec after = held(start, spike, count, spread)
+  claim count == 0 or after.latest == spike
+  claim after.level == from
+    or (after.level == spike and after.earlier_level == from and after.run == flat_run)
 
-  if count > 0 { remembers_level(start, from, spike, count - 1) }
+  if count > 0 {
+    remembers_level(start, from, spike, count - 1, spread)
+    before = held(start, spike, count - 1, spread)
+    prove differ(spike, before.level) == (before.level == from)
+    prove if count > 1 { not differ(spike, before.latest) }
+  }
 }
 
-proof fn narrows_at_level(start: Tolerance, from: F64, to: F64, alike: F64, count: Size) {
-  require from.is_finite(), to.is_finite(), alike.is_finite()
-  require differ(to, from), not differ(to, alike), start.sees_shift(from, to, alike)
+proof fn narrows_at_level(start: Tolerance, from: F64, to: F64, count: Size, spread: Spread) {
+  require to.is_finite(), differ(to, from), start.sees_shift(from, to), spread.shows_shift(from, to)
 
-  claim held(start, to, count).sees_shift(from, to, alike)
+  claim held(start, to, count, spread).sees_shift(from, to)
 
-  if count > 0 { narrows_at_level(start, from, to, alike, count - 1) }
+  if count > 0 {
+    narrows_at_level(start, from, to, count - 1, spread)
+    keeps_seeing_shift(held(start, to, count - 1, spread), from, to, spread)
+  }
+}
+
+proof fn keeps_seeing_shift(before: Tolerance, from: F64, to: F64, spread: Spread) {
+  require to.is_finite(), differ(to, from), before.sees_shift(from, to)
+  require spread.shows_shift(from, to)
+
+  claim before.after(to, () => spread).sees_shift(from, to)
+
+  prove not differ(to, to)
+
+  if before.level != to and before.run == flat_run - 1 and before.latest == to {
+    prove differ(to, before.level)
+    old_level = if before.level == from { before.level } else { before.earlier_level }
+    prove (to - old_level).abs() * 0.05 == (to - from).abs() * 0.05
+    prove width_for(old_level, to) == width_for(from, to)
+    prove before.has_left(old_level, to, spread)
+    prove before.settled_width(to, spread) <= (to - old_level).abs() * 0.05
+  }
 }
