@@ -37,7 +37,15 @@ const glide_narrowing = 2.0
 
 // For the warning, two numbers that don't differ are the same.
 pub fn differ(one: F64, other: F64) -> Bool {
-  (one - other).abs() > rounding * max(one.abs(), other.abs())
+  // This runs for each reading, where `max` would be slower.
+  gap = (one - other).abs()
+  gap > rounding * one.abs() and gap > rounding * other.abs()
+}
+
+// Whether only what differs from a reading can be further from it than a tolerance. That's usual,
+// and saves testing each marker.
+pub fn covers_rounding(tolerance: F64, reading: F64) -> Bool {
+  tolerance > 2.0 * rounding * reading.abs()
 }
 
 // The evidence so far that a marker is too low, and that it's too high.

@@ -38,6 +38,21 @@ test differ {
   F64.max_value(), -F64.max_value() => true
 }
 
+type Floats = Int where -20_000 <= it <= 20_000
+
+test "a tolerance that covers rounding reaches all that doesn't differ" (
+  reading: F64,
+  apart: Floats,
+  width: Floats,
+) {
+  height = F64.from_bits(reading.bits() +% u64.wrap(apart))
+  tolerance = (F64.from_bits(reading.bits() +% u64.wrap(width)) - reading).abs()
+  if not (reading.is_finite() and height.is_finite()) { return }
+  if covers_rounding(tolerance, reading) and not differ(reading, height) {
+    expect (reading - height).abs() <= tolerance
+  }
+}
+
 test "the tolerance starts as a twentieth of the first change" {
   expect next_tolerance(0.0, 10.0, each(30.0, -10.0)) == 1.0
   expect next_tolerance(0.0, F64.max_value(), -F64.max_value()).is_finite()

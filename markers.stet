@@ -2,7 +2,7 @@
 
 part moves, proofs/markers
 
-import ./lag { Lag, Spread, differ }
+import ./lag { Lag, Spread, covers_rounding, differ }
 import ./units { Conversion, keeps_between }
 
 // This makes any height small enough to be multiplied by a rank. It's a power of two, so it changes
@@ -131,10 +131,11 @@ pub fn watch_for_lag(edit markers: [Marker], count: Size, reading: F64, toleranc
   // A marker is judged by the rank that it has, and not by its percentile. One that's far out in a
   // tail has no room to reach its ideal rank for thousands of readings, and that isn't drift.
   share_per_rank = 1.0 / F64(count + 1)
+  is_wide = covers_rounding(tolerance, reading)
   for at in 1..markers.size - 1 {
     edit marker = markers[at]
     share_below = F64(marker.rank) * share_per_rank
-    offset = if differ(reading, marker.height) { reading - marker.height } else { 0.0 }
+    offset = if is_wide or differ(reading, marker.height) { reading - marker.height } else { 0.0 }
     marker.lag = marker.lag.after(share_below, offset, tolerance)
   }
 }

@@ -33,6 +33,8 @@ pub proof fn no_spike_hides_a_shift(
     prove spiked.sees_shift(old_level, to)
   } else if differ(spike, from) {
     remembers_level(flat, from, spike, repeats, spreads.1)
+    prove from != to
+    prove spiked.level == from or spiked.level == spike
     prove spiked.level != to
     prove spiked.sees_shift(old_level, to)
   } else if repeats > 0 {
