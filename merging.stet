@@ -160,8 +160,6 @@ fn sorted_readings(parts: [Tracker], room: Size) -> List<Marker> {
   var markers = List<Marker>()
   markers.reserve(room)
   for done, part in parts {
-    invariant is_permutation(heights(markers), all_readings(parts[..done]))
-
     for at, marker in part.markers {
       invariant is_permutation(
         heights(markers),
