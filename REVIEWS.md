@@ -1,4 +1,5 @@
 # Reviews
+Bugs 1 to 5 below are fixed, and two values that are a float apart no longer warn. The other gaps still stand.
 
 ## 2027-01-08, at 7ad8a48
 The layout names 50 and 99, unless it says otherwise. "The waits" are w(k) = -20 ln(s(k) / 2,147,483,647) for k from 1, where s(0) = 1 and s(k) = 48,271 s(k - 1) mod 2,147,483,647. They begin 214.06, 49.29, 10.17. "True" is the reading at the nearest rank.
