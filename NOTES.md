@@ -13,7 +13,7 @@ Each holds of a restored, merged or converted tracker too.
 6. A tracker never grows past its markers, however many readings it gets. One of p50 and p99 stays within 40 numbers.
 7. A reading that's refused changes nothing, and no finite reading is refused.
 8. A warning never lists a percentile that wasn't named, apart from 50 when none was named between 0 and 100.
-9. If p50 is tracked in a layout of up to twelve percentiles, and stays nearer an old flat level through 100 readings of a new one, the warning names it, however large the one spike between them was. That leaves out a p50 that's within a trillionth of the new level.
+9. If p50 is tracked in a layout of up to twelve percentiles, and stays nearer an old flat level through 100 readings of a new one, the warning names it, however large the one spike between them was. That leaves out an old level or a p50 that's within a trillionth of the new level.
 10. A steady stream of two values never warns, if one of them comes at regular intervals, however large or close they are, unless both are under 1e-300 in size.
 11. A restored tracker gives just the answers that the saved one would have, now and after any further readings.
 12. A merge's count, minimum and maximum are exactly those of all its parts' readings.

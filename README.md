@@ -189,7 +189,7 @@ Say a gauge holds one value, spikes, and then holds another. If you track p50, a
 - A layout of more than a dozen percentiles can miss a shift early in a stream, while its markers are still spreading out. There's never a warning while `is_exact()` is true.
 
 ### A gauge that settles
-A warning ends by itself once the markers have caught up. After 1,000 readings of 20, a jump to 60 warns for 3,112 readings. A gauge that glides there as a moving average stops warning about as soon, whatever the level, 0 included. It has to hold the level first, to within a trillionth from one reading to the next. These take longer:
+A warning ends by itself once the markers have caught up. After 1,000 readings of 20, a jump to 60 warns for 3,112 readings. A gauge that glides there as a moving average stops warning about as soon, whatever the level, 0 included. It has to hold the level first, to within a trillionth from one reading to the next. After a fall, p99 can go on warning, since it's rightly still high. These take longer:
 - **A slow decay toward 0,** where nothing is within a trillionth. With a weight of 0.99 on the old value, it keeps changing for 74,000 readings.
 - **A gauge that's rounded to a few places, or to single precision.** It can hold several levels on the way, or stop just short of an old one, and each is a small shift between flat levels.
 
@@ -232,7 +232,7 @@ These hold for every stream of floats, rounding and overflow included, and for r
 - There's no warning while the percentiles are exact. After that, there's one just when a named percentile's marker has enough evidence against it.
 - A warning lists just those percentiles, as too low or too high, in rising order and with no repeats in either list. It never lists 0 or 100. If none was named between those, 50 counts as named.
 - Each time the readings change by over a trillionth, the tolerance is at most a twentieth of that change, however wild the earlier ones were.
-- At any point after the first reading, ten readings of one level, any number of one spike and ten of another level leave the tolerance at most a twentieth of the shift. The levels have to be over a trillionth apart. A spike within a trillionth of the old level stands in for it. Two cases are left out: a spike that's that near to the new level without equaling it, and a shift toward the median, but short of it, of under a hundred-millionth of the readings' size or spread. That the warning then names p50 is only tested, and so is a merge or a conversion partway through.
+- At any point after the first reading, ten readings of one level, any number of one spike and ten of another level leave the tolerance at most a twentieth of the shift. The levels have to be over a trillionth apart. A spike within a trillionth of the old level stands in for it. Two cases are left out: a spike that's that near to the new level without equaling it, and a shift of under a hundred-millionth of the readings' size or spread that leaves the middle marker nearer the new level. That the warning then names p50 is only tested, and so is a merge or a conversion partway through.
 
 **Saving and merging**
 - Restoring a saved tracker under a matching layout gives back all that it stored, bit for bit, if it had at most 2^55 readings. Under any other layout, it fails with `LayoutMismatch`.

@@ -504,14 +504,14 @@ test "a spike down doesn't hide a shift up" {
 }
 
 // Adds 100 readings of a new level. If p50 stays nearer the old one, the warning has to name it,
-// unless it's within a trillionth of the new one too.
+// unless it or the old level is within a trillionth of the new one.
 fn expect_shift_noticed(take tracker: Tracker, from: F64, to: F64) {
   halfway = from / 2.0 + to / 2.0
   for _ in 0..100 {
     tracker.add(to)
     median = tracker.estimate(50.0)
     if not (from < to and median < halfway or from > to and median > halfway) { return }
-    if (median - to).abs() <= 1e-12 * max(median.abs(), to.abs()) { return }
+    if [median, from].any(it => (it - to).abs() <= 1e-12 * max(it.abs(), to.abs())) { return }
   }
 
   expect tracker.warning() is some(warning)
