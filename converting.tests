@@ -10,29 +10,27 @@ fn in_units(readings: [F64], factor: F64, offset: F64) -> List<F64> {
   readings.map(reading => reading * factor + offset)
 }
 
-fn Tracker.rounded_estimates(self) -> List<Text> { @estimates().map(it => it.value.to_fixed(2)) }
-
 test "an exact tracker is still exact in its new units" {
   var tracker = tracker_of([12.0, 7.0, 31.0, 9.0, 15.0]).converted(1000.0, 0.0)
   expect tracker.is_exact() and tracker.count() == 5
   expect tracker.minimum() == 7000.0 and tracker.maximum() == 31_000.0
-  expect tracker.rounded_estimates() == ["12000.00", "30360.00"]
+  expect rounded_estimates(tracker) == ["12000.00", "30360.00"]
 
   tracker.add(8000.0)
-  expect tracker.rounded_estimates() == ["10500.00", "30200.00"]
+  expect rounded_estimates(tracker) == ["10500.00", "30200.00"]
 }
 
 test "a tracker goes from Celsius to Fahrenheit, and carries on" {
   var tracker = tracker_of(waits(1000))
-  expect tracker.rounded_estimates() == ["13.73", "88.19"]
+  expect rounded_estimates(tracker) == ["13.73", "88.19"]
 
   tracker.convert(1.8, 32.0)
   expect tracker.minimum()?.to_fixed(2) == "32.09" and tracker.maximum()?.to_fixed(2) == "417.31"
-  expect tracker.rounded_estimates() == ["56.71", "190.74"]
+  expect rounded_estimates(tracker) == ["56.71", "190.74"]
   expect tracker.distribution().map(bin => bin.count) == [251, 249, 245, 245, 5, 5]
 
   for wait in in_units(waits(2000)[1000..], 1.8, 32.0) { tracker.add(wait) }
-  expect tracker.rounded_estimates() == ["56.80", "204.32"]
+  expect rounded_estimates(tracker) == ["56.80", "204.32"]
 }
 
 test "hosts that record in seconds are converted, and merge with those in milliseconds" {
@@ -65,7 +63,7 @@ test "a warning that stands outlasts a conversion, and then saving" {
 
   converted = rising.converted(2.0, 100.0)
   expect converted.warning() == rising.warning()
-  expect converted.rounded_estimates() == ["5099.00", "9998.02"]
+  expect rounded_estimates(converted) == ["5099.00", "9998.02"]
   expect_same_answers(converted.restored(), converted)
 }
 
@@ -164,6 +162,13 @@ test "whatever the floats, an exact tracker converts as its readings do, unless 
 }
 
 expect "{BadConversion.zero_factor}" == "the factor is 0"
+
+test "a refused conversion says why, even if the layout is the same in reverse" {
+  expect refusal_text(() => _ = tracker_of([1e308]).converted(2.0, 0.0))
+    == "a converted reading would be too large for a float"
+  expect refusal_text(() => _ = tracker_of(waits(100), [1.0, 50.0, 99.0]).converted(-1.0, 0.0))
+    == "a negative factor would reverse the percentiles of a tracker that isn't exact"
+}
 
 test "in any layout, a converted tracker keeps up with one that always had the new units" (
   tenths: List<Tenths>,

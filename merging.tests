@@ -30,6 +30,9 @@ test "a merge refuses a part whose layout doesn't match, even an empty one" {
   expect Tracker.merge(usual_layout(), [tracker_of([1.0]), other]) fails LayoutMismatch {}
 }
 
+expect refusal_text(() => _ = Tracker.merge(Layout.new([50.0]), [tracker_of([1.0])]))
+  == "the tracker's layout names other percentiles than the one given"
+
 test "a merge reports by the layout that it was given" {
   parts = parts_of(draw(:uniform, 1000, 1), each(500, 1000))
   merged = Tracker.merge(Layout.new([99.0, 50.0, 50.0, 100.0]), parts)
@@ -322,12 +325,6 @@ test "a host that mostly times out doesn't make the timeout the median of two" {
   for edit wait in readings[50_000..] { wait *= 10.0 }
   hosts = parts_of(readings.map(wait => min(wait, 60.0)), 50_000)
   expect 30.0 <= Tracker.merge(usual_layout(), hosts).estimate(50.0) <= 50.0
-}
-
-fn running_total(parts: [Tracker]) -> Tracker {
-  var total = tracker_of([])
-  for part in parts { total = Tracker.merge(usual_layout(), [total, part]) }
-  total
 }
 
 test "a running total of capped waits keeps its median" {

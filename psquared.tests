@@ -3,7 +3,8 @@ import sorted
 import ./textbook { Textbook }
 
 // Unless others are named, it tracks the median and the 99th percentile, with seven markers.
-fn tracker_of(readings: [F64], named: [F64] = [50.0, 99.0]) -> Tracker {
+pub fn tracker_of(readings: [F64], named: [F64] = [50.0, 99.0]) -> Tracker
+    fails NotFinite | layout.BadPercentile {
   var tracker = Tracker.new(Layout.new(named))
   for reading in readings { tracker.add(reading) }
   tracker
@@ -12,8 +13,32 @@ fn tracker_of(readings: [F64], named: [F64] = [50.0, 99.0]) -> Tracker {
 fn Tracker.estimate(self, percent: F64) -> F64 { @percentile(percent) else panic("no readings") }
 
 // Deals the readings out to trackers, `size` in a row to each.
-fn parts_of(readings: [F64], size: Size, named: [F64] = [50.0, 99.0]) -> List<Tracker> {
+pub fn parts_of(readings: [F64], size: Size, named: [F64] = [50.0, 99.0]) -> List<Tracker>
+    fails NotFinite | layout.BadPercentile {
   readings.chunks(size).map(chunk => tracker_of(chunk, named))
+}
+
+pub fn running_total(parts: [Tracker], named: [F64] = [50.0, 99.0]) -> Tracker
+    fails TooManyReadings | layout.BadPercentile | layout.LayoutMismatch {
+  layout = Layout.new(named)
+  var total = Tracker.new(layout)
+  for part in parts { total = Tracker.merge(layout, [total, part]) }
+  total
+}
+
+pub fn rounded_estimates(tracker: Tracker) -> List<Text> {
+  tracker.estimates().map(estimate => estimate.value.to_fixed(2))
+}
+
+// Adds the readings, and lists those after which there was a warning. The first reading is 1.
+pub fn warnings_during(edit tracker: Tracker, readings: [F64]) -> List<Size> fails NotFinite {
+  var warned = List<Size>()
+  for at, reading in readings {
+    tracker.add(reading)
+    if tracker.warning() is not none { warned.push(at + 1) }
+  }
+
+  warned
 }
 
 fn Tracker.is_within(self, percent: F64, share: F64, of: F64) -> Bool {
@@ -27,6 +52,11 @@ fn expect_same_answers(one: Tracker, other: Tracker) {
   expect one.minimum() == other.minimum() and one.maximum() == other.maximum()
   expect one.estimates() == other.estimates() and one.distribution() == other.distribution()
   expect one.warning() == other.warning()
+}
+
+fn refusal_text<E: Shown>(call: fn() fails E) -> Text {
+  call() catch refusal { return "{refusal}" }
+  "it wasn't refused"
 }
 
 fn plain_tally(readings: [F64]) -> Int {
@@ -52,10 +82,10 @@ fn draw(shape: Shape, count: Size, seed: Int) -> List<F64> {
   })
 }
 
-fn usual_layout() -> Layout { Layout.new([50.0, 99.0]) }
+pub fn usual_layout() -> Layout fails layout.BadPercentile { Layout.new([50.0, 99.0]) }
 
 // The first of a fixed stream of exponential waits, whose mean is 20.
-fn waits(count: Size) -> List<F64> {
+pub fn waits(count: Size) -> List<F64> {
   var state = 1
   List.filled_by(count, _ => {
     state = 48_271 * state % 2_147_483_647
@@ -94,6 +124,11 @@ test "a reading that isn't finite is refused, and changes nothing" {
   var tracker = tracker_of(readings)
   expect tracker.add(each(F64.nan(), F64.infinity(), -F64.infinity())) fails NotFinite { .. }
   expect tracker.markers == tracker_of(readings).markers
+}
+
+test "a refused reading is named in the failure's text" {
+  var tracker = tracker_of([])
+  expect refusal_text(() => tracker.add(F64.nan())) == "reading NaN isn't a finite number"
 }
 
 test "a percentile outside 0 to 100 is refused" {
@@ -480,10 +515,10 @@ test "whatever outliers came before, a percentile that the readings leave behind
   }
 }
 
-type Run = Int where 1 <= it <= 1000
+pub type Run = Int where 1 <= it <= 1000
 
 // A gauge that holds each value for so many readings.
-fn gauge(runs: [(F64, Run)]) -> List<F64> {
+pub fn gauge(runs: [(F64, Run)]) -> List<F64> {
   runs.flat_map(((value, count)) => List.filled(count, value))
 }
 
@@ -674,7 +709,7 @@ test "after a burst, the warning lasts until the last named marker has come back
 }
 
 // Each reading is worked out from the one before.
-fn glide(from: F64, count: Size, step: fn(F64) -> F64) -> List<F64> {
+pub fn glide(from: F64, count: Size, step: fn(F64) -> F64) -> List<F64> {
   var value = from
   List.filled_by(count, _ => {
     value = step(value)

@@ -122,6 +122,9 @@ test "restoring and merging need a layout that matches, and report by it" {
 
 expect "{BadBytes.unknown_version(2)}" == "the tracker was saved in version 2, which isn't known"
 
+expect refusal_text(() => _ = Tracker.restore(usual_layout(), [1, 2, 3]))
+  == "the bytes aren't a saved tracker, or are damaged"
+
 // One change that a forger makes to a saved tracker, before giving it a checksum that fits.
 type Forgery =
   | height(u8, Reading)
