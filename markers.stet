@@ -2,7 +2,9 @@
 
 part moves, proofs/markers
 
-import ./lag { Lag, Spread, covers_rounding, differ }
+import ./lag { Lag }
+import ./rounding { covers_rounding, differ }
+import ./tolerance { Spread }
 import ./units { Conversion, keeps_between }
 
 // This makes any height small enough to be multiplied by a rank. It's a power of two, so it changes

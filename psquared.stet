@@ -13,7 +13,7 @@ part converting, merging, saving, proofs/converting, proofs/merging, proofs/savi
 
 import bytes { Bytes }
 import crc
-import ./lag { Lag, Tolerance, differ }
+import ./lag { Lag }
 import ./layout
 import ./markers {
   Marker, adjust, agrees_with, convert_heights, count_in, has_every_rank, has_no_evidence,
@@ -21,7 +21,9 @@ import ./markers {
   is_on_line, moved_by_method, rank_of_percentile, spread_of, watch_for_lag,
 }
 import ./pooling { Slopes, count_up_to, place_markers, slopes_of }
+import ./rounding { differ }
 import ./tally { Ends }
+import ./tolerance { Tolerance }
 import ./units { Conversion, keeps_between }
 
 pub type Layout = layout.Layout
@@ -101,7 +103,7 @@ pub fn Tracker.add(edit self, reading: F64) fails NotFinite {
     @tolerance.width <= (reading * 0.05 - previous * 0.05).abs()
   }
 
-  // So what proofs/lag.stet shows of a tolerance holds for a tracker's.
+  // So what proofs/tolerance.stet shows of a tolerance holds for a tracker's.
   claim if succeeds and @readings.size > 1 {
     spread = spread_of(old @markers)
     identical(@tolerance, (old @tolerance).after(reading, () => spread))

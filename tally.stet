@@ -1,6 +1,6 @@
 // Counts how many readings are the lower value of a stream that has just two.
 
-import ./lag { differ }
+import ./rounding { differ }
 
 // The smallest and the largest of some readings.
 pub data Ends { low: F64, high: F64 }

@@ -1,6 +1,6 @@
 // Shows that the tolerance sees past a spike.
 
-part of lag
+part of tolerance
 
 // Whatever came before, ten readings of one level, any number of a spike and ten of another level
 // leave the tolerance no wider than a twentieth of the shift. A spike that's within a rounding of
