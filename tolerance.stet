@@ -2,8 +2,12 @@
 // repeat, as whole numbers do, a marker closes in on a value without ever reaching it. With no
 // tolerance, every reading of that value would count against the marker, and a steady stream would
 // warn.
+//
+// The tolerance moves at two times. A change in the readings sets it to a twentieth of that change,
+// though it only widens slowly (`width_after_change`). A flat level has no changes, so reaching one
+// corrects it once (`width_at_level`).
 
-part proofs/tolerance
+part glides, proofs/tolerance
 
 import ./rounding { differ, rounding }
 import ./units { Conversion }
@@ -18,10 +22,6 @@ const tolerance_growth = 1.5
 // A value is a flat level once it has come this many times in a row. With fewer, brief spikes of
 // nearly the same height would look like a small shift, and a steady stream would warn.
 const flat_run = 10
-
-// A glide has faded away once its changes are this share of the readings' size or spread. With much
-// more, a noisy gauge's last change would too often be this small by chance.
-const faint_share = 1e-8
 
 // Readings glided to a flat level if a jump would have left the tolerance this many times as wide.
 const glide_narrowing = 2.0
@@ -72,14 +72,14 @@ pub fn Tolerance.after(self, reading: F64, spread: fn() -> Spread) -> Tolerance 
   if run < flat_run {
     return Tolerance {
       ..self,
-      width: next_tolerance(@width, @latest, reading),
+      width: width_after_change(@width, @latest, reading),
       latest: reading,
       run,
     }
   }
 
   Tolerance {
-    width: if @run < flat_run { @settled_width(reading, spread()) } else { @width },
+    width: if @run < flat_run { @width_at_level(@arrival_at(reading, spread())) } else { @width },
     latest: reading,
     run,
     level: reading,
@@ -87,61 +87,43 @@ pub fn Tolerance.after(self, reading: F64, spread: fn() -> Spread) -> Tolerance 
   }
 }
 
-// The width once a reading has made a flat level. That has no changes of its own to narrow it, so
-// its distance from the last two levels does that, whatever came between them.
-fn Tolerance.settled_width(self, reading: F64, spread: Spread) -> F64 {
-  proved require reading.is_finite()
+// The tolerance follows the smaller changes from one reading to the next. A mean wouldn't do, since
+// an outlier would widen it enough to hide a drift, and a long run of one value would shrink it to
+// nothing.
+fn width_after_change(width: F64, previous: F64, reading: F64) -> F64 {
+  if not differ(reading, previous) { return width }
+
+  widest = width_of_change(previous, reading)
+  if width == 0.0 { widest } else { min(widest, width * tolerance_growth) }
+}
+
+// The width once the readings have reached a flat level. It narrows, widens or stays as it is.
+fn Tolerance.width_at_level(self, arrival: Arrival) -> F64 {
+  proved require arrival.level.is_finite()
 
   claim result >= 0.0
-  claim if differ(reading, @level) {
-    every level in [@level, @earlier_level] {
-      if @has_left(level, reading, spread) { result <= (reading - level).abs() * 0.05 }
+  claim if differ(arrival.level, @level) {
+    every old_level in [@level, @earlier_level] {
+      if arrival.has_left(old_level) { result <= (arrival.level - old_level).abs() * 0.05 }
     }
   }
 
-  var widest = F64.infinity()
-  if @has_left(@level, reading, spread) { widest = (reading - @level).abs() * tolerance_share }
-  if @has_left(@earlier_level, reading, spread) {
-    widest = min(widest, (reading - @earlier_level).abs() * tolerance_share)
-  }
+  widest = min(arrival.widest_since(@level), arrival.widest_since(@earlier_level))
 
-  // A glide's last changes are so small that the markers would never come that close.
-  width = if differ(reading, @level) { min(@width, widest) } else { @width }
-  jumped = min(widest, @width_after_jump(reading, spread))
-  if jumped > glide_narrowing * width { jumped } else { width }
+  // It narrows if it would hide the shift to a new level, as it does after a spike.
+  if differ(arrival.level, @level) and @width > widest { return widest }
+
+  // It widens if a glide has left it so narrow that the markers would never come that close.
+  jumped = min(arrival.width_if_jumped(), widest)
+  if jumped > glide_narrowing * @width { return jumped }
+
+  @width
 }
 
-// Whether a flat level is a shift from an old one. A glide back to that one can stop just short of
-// it, or be flat while it's still creeping there by roundings.
-fn Tolerance.has_left(self, level: F64, reading: F64, spread: Spread) -> Bool {
-  is_creeping = reading != @latest and @width <= 2.0 * rounding * width_for(0.0, reading)
-  is_back = spread.is_faint(@width, reading)
-    and spread.is_faint(width_for(level, reading), reading)
-    and (is_creeping or spread.is_past(level, reading))
-  differ(reading, level) and not is_back
+// The widest that still shows the shift from an old level. With no shift, there's no limit.
+fn Arrival.widest_since(self, old_level: F64) -> F64 {
+  if @has_left(old_level) { widest_for_shift(old_level, @level) } else { F64.infinity() }
 }
-
-// The width that the readings would have left if they had jumped to a flat level. The jump is from
-// the median, so that it still warns. But a glide that has faded away takes so long that the median
-// is nearly there, so that one's from the furthest reading.
-fn Tolerance.width_after_jump(self, reading: F64, spread: Spread) -> F64 {
-  if not spread.is_faint(@width, reading) { return next_tolerance(0.0, spread.median, reading) }
-  max(next_tolerance(0.0, spread.ends.0, reading), next_tolerance(0.0, spread.ends.1, reading))
-}
-
-// The heights of a row's first and last markers, of the ones next to those, and of the one that's
-// nearest the median.
-pub data Spread { ends: (F64, F64), inner: (F64, F64), median: F64 }
-
-// Whether a width is next to nothing for readings of this size or spread. That leaves out the ends,
-// which never forget an outlier.
-fn Spread.is_faint(self, width: F64, reading: F64) -> Bool {
-  furthest = max(width_for(@inner.0, reading), width_for(@inner.1, reading))
-  width <= faint_share * max(furthest, width_for(0.0, reading))
-}
-
-// Whether the median lies past the end of a step from one level to another.
-fn Spread.is_past(self, from: F64, to: F64) -> Bool { from < to < @median or @median < to < from }
 
 // The tolerance in other units, or none if a reading that it remembers would overflow. The width is
 // a distance, so it takes no offset.
@@ -162,7 +144,7 @@ pub fn Tolerance.for_two_values(self, one: F64, other: F64) -> Tolerance {
   if not differ(one, other) { return Tolerance { ..self, width: 0.0 } }
 
   // This is the narrowest that `after` leaves it. A width that's nearly as wide is kept.
-  width = min(next_tolerance(0.0, one, other), (one - other).abs() * tolerance_share)
+  width = min(width_of_change(one, other), widest_for_shift(other, one))
   if @width * tolerance_growth >= width { return self }
   earlier_level = if @latest == one { other } else { one }
   Tolerance { ..self, width, level: @latest, earlier_level }
@@ -183,7 +165,7 @@ pub fn Tolerance.merged(parts: [Tolerance], minimum: F64, median: F64, maximum: 
   run = agreed(parts.map(part => (part.run, part.latest)))?.0 else 1
 
   // A width of 0 only says that a stream hasn't changed yet. The streams may still differ.
-  var width = next_tolerance(0.0, minimum, maximum)
+  var width = width_of_jump(minimum, maximum)
   for part in parts {
     if part.width > 0.0 { width = min(width, part.width) }
   }
@@ -196,15 +178,21 @@ fn agreed<T: Equal + Copy>(values: [T]) -> T? {
   if values.all(value => value == first) { first } else { none }
 }
 
-// The tolerance follows the smaller changes from one reading to the next. A mean wouldn't do, since
-// an outlier would widen it enough to hide a drift, and a long run of one value would shrink it to
-// nothing.
-fn next_tolerance(tolerance: F64, previous: F64, reading: F64) -> F64 {
-  if not differ(reading, previous) { return tolerance }
-
-  widest = width_for(previous, reading)
-  if tolerance == 0.0 { widest } else { min(widest, tolerance * tolerance_growth) }
+// A twentieth of a distance is worked out in two ways, which round differently. This one is for use
+// as a width, which has to be finite. So each end is scaled first, since their plain difference
+// could overflow.
+fn width_of_change(from: F64, to: F64) -> F64 {
+  (to * tolerance_share - from * tolerance_share).abs()
 }
 
-// Each is scaled first, since their plain difference could overflow.
-fn width_for(from: F64, to: F64) -> F64 { (to * tolerance_share - from * tolerance_share).abs() }
+// This one is for use as a limit, where an overflow does no harm. It subtracts first, since scaling
+// two of the smallest floats can round them as far apart as they were, which would hide the shift.
+fn widest_for_shift(from: F64, to: F64) -> F64 { (to - from).abs() * tolerance_share }
+
+// The width of a stream whose only change is this one. It's 0 if that's just a rounding.
+fn width_of_jump(from: F64, to: F64) -> F64 {
+  if differ(to, from) { width_of_change(from, to) } else { 0.0 }
+}
+
+// A reading's own size, on the scale of a width, so that the two can be compared.
+fn width_of_size(reading: F64) -> F64 { reading.abs() * tolerance_share }

@@ -1,12 +1,25 @@
 test "the tolerance starts as a twentieth of the first change" {
-  expect next_tolerance(0.0, 10.0, each(30.0, -10.0)) == 1.0
-  expect next_tolerance(0.0, F64.max_value(), -F64.max_value()).is_finite()
+  expect width_after_change(0.0, 10.0, each(30.0, -10.0)) == 1.0
+  expect width_after_change(0.0, F64.max_value(), -F64.max_value()).is_finite()
+}
+
+test "a jump leaves the width that a first change does" (from: F64, to: F64) {
+  expect width_of_jump(from, to) == width_after_change(0.0, from, to)
+}
+
+test "the two ways to take a twentieth differ among the largest floats and the smallest" {
+  expect width_of_change(-1e308, 1e308).is_near(1e307, 1e292)
+  expect widest_for_shift(-1e308, 1e308) == F64.infinity()
+
+  tiny = F64.from_bits(1)
+  expect width_of_change(9.0 * tiny, 10.0 * tiny) == tiny
+  expect widest_for_shift(9.0 * tiny, 10.0 * tiny) == 0.0
 }
 
 test "the tolerance narrows at once, widens by half at most, and ignores a repeat" {
-  expect next_tolerance(100.0, 10.0, 30.0) == 1.0
-  expect next_tolerance(100.0, 10.0, 1e9) == 150.0
-  expect next_tolerance(100.0, 10.0, 10.0) == 100.0
+  expect width_after_change(100.0, 10.0, 30.0) == 1.0
+  expect width_after_change(100.0, 10.0, 1e9) == 150.0
+  expect width_after_change(100.0, 10.0, 10.0) == 100.0
 }
 
 // The markers are all at the reading, so they widen nothing.

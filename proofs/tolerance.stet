@@ -58,7 +58,7 @@ spec fn held(start: Tolerance, value: F64, count: Int, spread: Spread) -> Tolera
 
 // A faint step toward the median is taken for the end of a glide.
 spec fn Spread.shows_shift(self, from: F64, to: F64) -> Bool {
-  not (@is_past(from, to) and @is_faint(width_for(from, to), to))
+  not (@is_past(from, to) and @is_faint(width_of_change(from, to), to))
 }
 
 // The shift from `from` to `to` has narrowed the tolerance, or will once `to` is a flat level.
@@ -128,8 +128,9 @@ proof fn keeps_seeing_shift(before: Tolerance, from: F64, to: F64, spread: Sprea
     prove differ(to, before.level)
     old_level = if before.level == from { before.level } else { before.earlier_level }
     prove (to - old_level).abs() * 0.05 == (to - from).abs() * 0.05
-    prove width_for(old_level, to) == width_for(from, to)
-    prove before.has_left(old_level, to, spread)
-    prove before.settled_width(to, spread) <= (to - old_level).abs() * 0.05
+    prove width_of_change(old_level, to) == width_of_change(from, to)
+    arrival = before.arrival_at(to, spread)
+    prove arrival.has_left(old_level)
+    prove before.width_at_level(arrival) <= (to - old_level).abs() * 0.05
   }
 }
