@@ -76,33 +76,17 @@ pub fn Tracker.convert(edit self, factor: F64, offset: F64) fails BadConversion 
 
   // Rounding can make different readings equal. If they all are, no marker lags.
   if first == last {
-    @at_minimum = count
+    @tally = Tally { stored: count }
     for edit marker in @markers { marker.lag = Lag.new() }
   } else if @markers.size == count {
-    @at_minimum = tally_of(@markers)
+    @tally = exact_tally(@markers)
   }
 
-  if @at_minimum > 0 or not differ(first, last) {
+  if @tally.at_minimum() is not none or not differ(first, last) {
     @tolerance = @tolerance.for_two_values(first, last)
   }
 
   @readings = proof_only(@readings.map(reading => conversion.apply(reading)))
-}
-
-// How many markers are at the lowest height, or 0 if they have more than two heights.
-fn tally_of(markers: [Marker]) -> Size {
-  proved require markers.size > 0
-
-  claim result <= markers.size
-
-  whole = Ends { low: markers[0].height, high: markers[markers.size - 1].height }
-  for marker in markers {
-    if not (whole.is_at(whole.low, marker.height) or whole.is_at(whole.high, marker.height)) {
-      return 0
-    }
-  }
-
-  markers.count(marker => whole.is_at(whole.low, marker.height))
 }
 
 spec fn Tracker.can_convert(self, factor: F64, offset: F64) -> Bool {

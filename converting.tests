@@ -158,7 +158,7 @@ test "whatever the floats, an exact tracker converts as its readings do, unless 
 
   converted = tracker_of(readings, named).converted(factor, offset)
   expect_same_answers(converted.restored(), tracker_of(expected, named))
-  expect converted.at_minimum == plain_tally(expected.map(reading => reading + 0.0))
+  expect converted.tally.at_minimum() == plain_tally(expected.map(reading => reading + 0.0))
 }
 
 expect "{BadConversion.zero_factor}" == "the factor is 0"
@@ -242,7 +242,7 @@ test "readings that all round to one value are counted as one value in a merge" 
   flat = tracker_of(each(two_values(1e-20, 0.0, 10, 1000), in_units(waits(1000), 1e-20, 0.0)))
     .converted(1.0, 1.0)
   merged = Tracker.merge(usual_layout(), [flat, tracker_of(gauge([(2.0, 100)]))])
-  expect flat.at_minimum == 1000 and merged.at_minimum == 1000
+  expect flat.tally.at_minimum() == 1000 and merged.tally.at_minimum() == 1000
 }
 
 test "readings that all round to one value have no warning, and a second value sets off none" {

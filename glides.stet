@@ -17,12 +17,12 @@ const last_change_of_creep = 2.0 * rounding
 
 // The heights of a row's first and last markers, of the ones next to those, and of the one that's
 // nearest the median.
-pub data Spread { ends: (F64, F64), inner: (F64, F64), median: F64 }
+pub data Spread { ends: Ends, inner: Ends, median: F64 }
 
 // Whether a width is next to nothing for readings of this size or spread. That leaves out the ends,
 // which never forget an outlier.
 fn Spread.is_faint(self, width: F64, reading: F64) -> Bool {
-  furthest = max(width_of_change(@inner.0, reading), width_of_change(@inner.1, reading))
+  furthest = max(width_of_change(@inner.low, reading), width_of_change(@inner.high, reading))
   width <= faint_share * max(furthest, width_of_size(reading))
 }
 
@@ -75,6 +75,6 @@ fn Arrival.width_if_jumped(self) -> F64 {
   match @approach {
     :brisk => width_of_jump(@spread.median, @level)
     :faded | :creeping =>
-      max(width_of_jump(@spread.ends.0, @level), width_of_jump(@spread.ends.1, @level))
+      max(width_of_jump(@spread.ends.low, @level), width_of_jump(@spread.ends.high, @level))
   }
 }

@@ -2,6 +2,7 @@
 
 part moves, proofs/markers
 
+import ./ends { Ends }
 import ./lag { Lag }
 import ./rounding { covers_rounding, differ }
 import ./tolerance { Spread }
@@ -142,6 +143,12 @@ pub fn watch_for_lag(edit markers: [Marker], count: Size, reading: F64, toleranc
   }
 }
 
+pub fn ends_of(markers: [Marker]) -> Ends {
+  proved require markers.size > 0
+
+  Ends { low: markers[0].height, high: markers[markers.size - 1].height }
+}
+
 // Where the readings lie, for a tolerance to measure a glide by.
 pub fn spread_of(markers: [Marker]) -> Spread {
   proved require markers.size > 0
@@ -149,8 +156,8 @@ pub fn spread_of(markers: [Marker]) -> Spread {
   top = markers.size - 1
   middle = markers.min_by(marker => (marker.rank - markers[top].rank / 2).abs()) else never
   Spread {
-    ends: (markers[0].height, markers[top].height),
-    inner: (markers[min(1, top)].height, markers[max(top - 1, 0)].height),
+    ends: ends_of(markers),
+    inner: Ends { low: markers[min(1, top)].height, high: markers[max(top - 1, 0)].height },
     median: middle.height,
   }
 }

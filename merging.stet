@@ -41,23 +41,23 @@ pub fn Tracker.merge(take layout: Layout, parts: [Tracker]) -> Tracker
     part_is_share(parts, at)
   }
 
-  (minimum, maximum) = ends(parts)
+  whole = merged_ends(parts)
   markers = if count <= layout.marker_count() {
     sorted_readings(parts, layout.marker_count())
   } else if parts.first_where(part => part.count() == count) is some(only) {
     only.markers.map(marker => Marker { ..marker, lag: Lag.new() })
   } else {
     slopes = parts.map(part => slopes_of(part.markers))
-    place_markers(layout.marker_percents(), count, minimum, maximum, height => {
+    place_markers(layout.marker_percents(), count, whole, height => {
       total_up_to(parts, slopes, height)
     })
   }
 
   tolerances = parts.filter_map(part => if part.count() > 0 { part.tolerance } else { none })
   median = height_at(markers, ideal_rank(50.0, count))
-  tolerance = Tolerance.merged(tolerances, minimum, median, maximum)
-  at_minimum = merged_tally(parts, Ends { low: minimum, high: maximum })
-  Tracker { layout, markers, tolerance, at_minimum, readings: proof_only(all_readings(parts)) }
+  tolerance = Tolerance.merged(tolerances, whole, median)
+  tally = merged_tally(parts, whole)
+  Tracker { layout, markers, tolerance, tally, readings: proof_only(all_readings(parts)) }
 }
 
 fn total_count(parts: [Tracker]) -> Size fails TooManyReadings {
@@ -76,11 +76,12 @@ fn total_count(parts: [Tracker]) -> Size fails TooManyReadings {
 }
 
 // The smallest and the largest of the parts' readings.
-fn ends(parts: [Tracker]) -> (F64, F64) {
+fn merged_ends(parts: [Tracker]) -> Ends {
   proved require all_readings(parts).size > 0
 
-  claim is_smallest(result.0, all_readings(parts)) and is_largest(result.1, all_readings(parts))
-  claim result.0.is_finite() and result.1.is_finite() and result.0 <= result.1
+  claim is_smallest(result.low, all_readings(parts))
+    and is_largest(result.high, all_readings(parts))
+  claim result.low.is_finite() and result.high.is_finite() and result.low <= result.high
 
   var minimum = F64.infinity(), maximum = -F64.infinity()
   for at, part in parts {
@@ -98,7 +99,7 @@ fn ends(parts: [Tracker]) -> (F64, F64) {
     if part.maximum() is some(highest) and highest > maximum { maximum = highest }
   }
 
-  (minimum, maximum)
+  Ends { low: minimum, high: maximum }
 }
 
 fn total_up_to(parts: [Tracker], slopes: [List<Slopes>], height: F64) -> Size {
@@ -124,29 +125,7 @@ fn Tracker.readings_up_to(self, slopes: [Slopes], height: F64) -> Size {
 
   claim result <= @readings.size
 
-  if @at_minimum > 0 and not @is_exact() and @markers is [lowest, .., highest] {
-    if lowest.height <= height < highest.height { return @at_minimum }
-  }
-
-  count_up_to(@markers, slopes, height)
-}
-
-// How many of the parts' readings are at the minimum, or 0 if they have more than two values.
-fn merged_tally(parts: [Tracker], whole: Ends) -> Size {
-  proved require all_readings(parts).size <= most_merged
-
-  claim result <= all_readings(parts).size
-
-  var tally = 0
-  for at, part in parts {
-    invariant 0 <= tally <= all_readings(parts[..at]).size
-
-    if part.ends() is some(own) {
-      tally += whole.tally(own, part.count(), part.at_minimum) else return 0
-    }
-  }
-
-  tally
+  @tallied_up_to(height) else count_up_to(@markers, slopes, height)
 }
 
 // A marker for each reading of some exact parts, in a list that has room for a full row.

@@ -274,19 +274,19 @@ test "readings at the minimum are tallied until a third value comes, across merg
   })
 
   parts = lists.map(list => tracker_of(list))
-  expect parts.map(part => part.at_minimum) == lists.map(list => plain_tally(list))
+  expect parts.map(part => part.tally.at_minimum()) == lists.map(list => plain_tally(list))
 
   var merged = Tracker.merge(usual_layout(), parts), readings = lists.join([])
-  expect merged.at_minimum == plain_tally(readings)
+  expect merged.tally.at_minimum() == plain_tally(readings)
   filled = parts.filter(part => part.count() > 0)
-  if filled.size > 1 and filled.all(part => part.at_minimum > 0) {
+  if filled.size > 1 and filled.all(part => part.tally.at_minimum() is not none) {
     expect_true_edges(merged, readings)
   }
 
   for value in later.first_items(5) {
     merged.add(F64(value))
     readings.push(F64(value))
-    expect merged.at_minimum == plain_tally(readings)
+    expect merged.tally.at_minimum() == plain_tally(readings)
   }
 }
 

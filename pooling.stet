@@ -4,6 +4,7 @@
 // at or below a height, and a new marker goes at the height where the total reaches its rank. The
 // counts are whole numbers, so the order in which they're added makes no difference.
 
+import ./ends { Ends }
 import ./markers { Marker, has_no_evidence, ideal_rank, in_order }
 
 // Readings are taken to tie on one side of a marker if they lie this many times as thickly there as
@@ -115,21 +116,20 @@ fn share_of_way(from: F64, to: F64, value: F64) -> F64 {
 pub fn place_markers(
   percents: [F64],
   count: Size,
-  minimum: F64,
-  maximum: F64,
+  ends: Ends,
   count_at: fn(F64) -> Int,
 ) -> List<Marker> {
   proved require 2 <= percents.size <= count
-  proved require minimum.is_finite(), maximum.is_finite(), minimum <= maximum
+  proved require ends.low.is_finite(), ends.high.is_finite(), ends.low <= ends.high
 
   claim in_order(result) and result.size == percents.size
-  claim identical(result[0], Marker { height: minimum, rank: 1 })
-  claim identical(result[result.size - 1], Marker { height: maximum, rank: count })
+  claim identical(result[0], Marker { height: ends.low, rank: 1 })
+  claim identical(result[result.size - 1], Marker { height: ends.high, rank: count })
   claim has_no_evidence(result)
 
   var markers = List<Marker>()
   markers.reserve(percents.size)
-  markers.push(Marker { height: minimum, rank: 1 })
+  markers.push(Marker { height: ends.low, rank: 1 })
 
   top = percents.size - 1
   for at in 1..top {
@@ -139,11 +139,11 @@ pub fn place_markers(
     below = markers[at - 1]
     ideal = ideal_rank(percents[at], count).round()
     rank = ideal.to_int_clamped(below.rank + 1, count - (top - at))
-    height = lowest_where(below.height, maximum, height => count_at(height) >= rank)
+    height = lowest_where(below.height, ends.high, height => count_at(height) >= rank)
     markers.push(Marker { height, rank })
   }
 
-  markers.push(Marker { height: maximum, rank: count })
+  markers.push(Marker { height: ends.high, rank: count })
   markers
 }
 

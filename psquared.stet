@@ -9,20 +9,20 @@ pub module
 
 must only panic explicitly
 
-part converting, merging, saving, proofs/converting, proofs/merging, proofs/saving
+part converting, merging, saving, tally, proofs/converting, proofs/merging, proofs/saving
 
 import bytes { Bytes }
 import crc
+import ./ends { Ends }
 import ./lag { Lag }
 import ./layout
 import ./markers {
-  Marker, adjust, agrees_with, convert_heights, count_in, has_every_rank, has_no_evidence,
+  Marker, adjust, agrees_with, convert_heights, count_in, ends_of, has_every_rank, has_no_evidence,
   height_at, height_rises_with_rank, heights, ideal_rank, in_order, insert, is_interpolated,
   is_on_line, moved_by_method, rank_of_percentile, spread_of, watch_for_lag,
 }
 import ./pooling { Slopes, count_up_to, place_markers, slopes_of }
 import ./rounding { differ }
-import ./tally { Ends }
 import ./tolerance { Tolerance }
 import ./units { Conversion, keeps_between }
 
@@ -59,17 +59,14 @@ pub type Tracker {
   markers: List<Marker> = [],
   // The first reading starts this afresh.
   tolerance: Tolerance = Tolerance.new(0.0),
-  // How many readings are at the minimum, or 0 once a third value has come. (An optional would take
-  // a 40th number.) It's only for a merge. Markers wander between two values, and a merge's would
-  // move too slowly to come back before they set off a warning.
-  at_minimum: Size = 0,
+  tally: Tally = no_tally,
   // Every reading so far. It's there for the claims to speak of, and is never stored.
   readings: ProofOnly<List<F64>> = proof_only([]),
 }
   claim in_order(@markers)
   claim @markers.size == min(@readings.size, @layout.marker_count())
   claim if @readings.size > 0 { has_exact_ends(@markers, @readings) }
-  claim @at_minimum <= @readings.size
+  claim @tally.stored <= @readings.size
 
   // Until the readings outnumber the markers, the markers are those readings, sorted.
   claim if @readings.size <= @layout.marker_count() {
@@ -118,7 +115,7 @@ pub fn Tracker.add(edit self, reading: F64) fails NotFinite {
     @tolerance.after(reading, () => spread_of(@markers))
   }
 
-  @at_minimum = @tally_with(reading)
+  @tally = @tally_with(reading)
 
   unused = @layout.marker_count() - @markers.size
   if unused > 0 {
@@ -132,24 +129,6 @@ pub fn Tracker.add(edit self, reading: F64) fails NotFinite {
   }
 
   @readings = proof_only(@readings + [reading])
-}
-
-// What the tally of readings at the minimum becomes with one more.
-fn Tracker.tally_with(self, reading: F64) -> Size {
-  claim result <= @readings.size + 1
-
-  own = @ends() else return 1
-  if @at_minimum == 0 and differ(own.low, own.high) { return 0 }
-
-  whole = Ends { low: min(own.low, reading), high: max(own.high, reading) }
-  var tally = whole.tally(own, @count(), @at_minimum) else return 0
-  if whole.is_at(whole.low, reading) {
-    tally += 1
-  } else if not whole.is_at(whole.high, reading) {
-    return 0
-  }
-
-  tally
 }
 
 fn Tracker.ends(self) -> Ends? { Ends { low: try @minimum(), high: try @maximum() } }

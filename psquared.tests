@@ -59,15 +59,17 @@ fn refusal_text<E: Shown>(call: fn() fails E) -> Text {
   "it wasn't refused"
 }
 
-fn plain_tally(readings: [F64]) -> Int {
-  minimum = readings.min() else return 0
-  maximum = readings.max() else return 0
+// How many readings are at the minimum, if the rest are at the maximum. It shares no code with
+// tally.stet, which it's there to check.
+fn plain_tally(readings: [F64]) -> Size? {
+  minimum = try readings.min()
+  maximum = try readings.max()
   counts = [minimum, maximum].map(end => readings.count(reading => {
     rounding = 1e-12 * max(reading.abs(), end.abs())
     (reading - end).abs() <= min(rounding, 0.01 * (maximum - minimum))
   }))
 
-  if minimum == maximum or counts.sum() == readings.size { counts[0] } else { 0 }
+  if minimum == maximum or counts.sum() == readings.size { counts[0] } else { none }
 }
 
 type Shape = uniform | normal | exponential | lognormal

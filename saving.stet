@@ -88,7 +88,7 @@ fn Tracker.as_saved(self) -> Saved {
     too_low: @markers.map(marker => marker.lag.too_low),
     too_high: @markers.map(marker => marker.lag.too_high),
     tolerance: @tolerance.fields(),
-    at_minimum: @at_minimum,
+    at_minimum: @tally.stored,
   }
 }
 
@@ -131,7 +131,7 @@ fn Saved.to_tracker(self, take layout: Layout) -> Tracker? {
     layout,
     markers,
     tolerance: try Tolerance.of(@tolerance),
-    at_minimum: @at_minimum,
+    tally: Tally { stored: @at_minimum },
     readings: proof_only(stand_in_readings(markers)),
   }
 }

@@ -9,6 +9,7 @@
 
 part glides, proofs/tolerance
 
+import ./ends { Ends }
 import ./rounding { differ, rounding }
 import ./units { Conversion }
 
@@ -154,8 +155,8 @@ pub fn Tolerance.for_two_values(self, one: F64, other: F64) -> Tolerance {
 // the past of them all, so it takes the reading that they remember nearest to the median. That's
 // the level that a shift would leave p50 at. The median itself won't do, since it may be just off a
 // value that repeats, and that would look like a tiny change.
-pub fn Tolerance.merged(parts: [Tolerance], minimum: F64, median: F64, maximum: F64) -> Tolerance {
-  proved require parts.size > 0, minimum.is_finite(), maximum.is_finite()
+pub fn Tolerance.merged(parts: [Tolerance], ends: Ends, median: F64) -> Tolerance {
+  proved require parts.size > 0, ends.low.is_finite(), ends.high.is_finite()
 
   remembered = parts.flat_map(part => [part.latest, part.level, part.earlier_level])
   nearest = remembered.min_by(reading => ((reading - median).abs(), reading)) else never
@@ -165,7 +166,7 @@ pub fn Tolerance.merged(parts: [Tolerance], minimum: F64, median: F64, maximum: 
   run = agreed(parts.map(part => (part.run, part.latest)))?.0 else 1
 
   // A width of 0 only says that a stream hasn't changed yet. The streams may still differ.
-  var width = width_of_jump(minimum, maximum)
+  var width = width_of_jump(ends.low, ends.high)
   for part in parts {
     if part.width > 0.0 { width = min(width, part.width) }
   }

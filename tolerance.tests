@@ -1,3 +1,5 @@
+import ./ends { Ends }
+
 test "the tolerance starts as a twentieth of the first change" {
   expect width_after_change(0.0, 10.0, each(30.0, -10.0)) == 1.0
   expect width_after_change(0.0, F64.max_value(), -F64.max_value()).is_finite()
@@ -24,11 +26,8 @@ test "the tolerance narrows at once, widens by half at most, and ignores a repea
 
 // The markers are all at the reading, so they widen nothing.
 fn Tolerance.next(self, reading: F64) -> Tolerance {
-  @after(reading, () => Spread {
-    ends: (reading, reading),
-    inner: (reading, reading),
-    median: reading,
-  })
+  ends = Ends { low: reading, high: reading }
+  @after(reading, () => Spread { ends, inner: ends, median: reading })
 }
 
 // The width after each value has been held for so many readings, from a first reading of 20.
@@ -103,16 +102,18 @@ fn tolerance_of(first: F64, later: [F64]) -> Tolerance {
 
 test "tolerances that agree merge to the same, wherever the median is" {
   one = tolerance_of(20.0, List.filled(10, 60.0) + List.filled(each(0, 1, 9), 5.0))
-  expect Tolerance.merged(List.filled(each(1, 3), one), 5.0, each(5.0, 20.0, 60.0), 60.0) == one
+  ends = Ends { low: 5.0, high: 60.0 }
+  expect Tolerance.merged(List.filled(each(1, 3), one), ends, median: each(5.0, 20.0, 60.0)) == one
 }
 
 test "tolerances that differ keep the narrowest width, and the reading nearest the median" {
   parts = [tolerance_of(20.0, [60.0]), tolerance_of(1000.0, [30.0]), tolerance_of(500.0, [])]
-  expect Tolerance.merged(parts, 20.0, 28.0, 1000.0)
+  expect Tolerance.merged(parts, Ends { low: 20.0, high: 1000.0 }, median: 28.0)
     == Tolerance { width: 2.0, latest: 30.0, run: 1, level: 30.0, earlier_level: 30.0 }
 }
 
 test "parts that never changed get a tolerance from the gap between them" {
-  expect Tolerance.merged([Tolerance.new(20.0), Tolerance.new(60.0)], 20.0, 20.0, 60.0).width == 2.0
-  expect Tolerance.merged([Tolerance.new(20.0), Tolerance.new(20.0)], 20.0, 20.0, 20.0).width == 0.0
+  (high, width) = each((60.0, 2.0), (20.0, 0.0))
+  parts = [Tolerance.new(20.0), Tolerance.new(high)]
+  expect Tolerance.merged(parts, Ends { low: 20.0, high }, median: 20.0).width == width
 }

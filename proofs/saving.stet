@@ -32,5 +32,5 @@ spec fn can_restore(tracker: Tracker, layout: Layout) -> Bool {
 spec fn has_same_state(one: Tracker, other: Tracker) -> Bool {
   identical(one.markers, other.markers)
     and identical(one.tolerance, other.tolerance)
-    and one.at_minimum == other.at_minimum
+    and one.tally == other.tally
 }
