@@ -31,9 +31,14 @@ fn Tracker.tally_with(self, reading: F64) -> Tally {
   if @tally.at_minimum() is none and differ(own.low, own.high) { return no_tally }
 
   whole = Ends { low: min(own.low, reading), high: max(own.high, reading) }
-  earlier = @count_at_low_end(whole) else return no_tally
-  if is_at(whole.low, reading, whole) { return Tally { stored: earlier + 1 } }
-  if is_at(whole.high, reading, whole) { Tally { stored: earlier } } else { no_tally }
+  var at_minimum = @count_at_low_end(whole) else return no_tally
+  if is_at(whole.low, reading, whole) {
+    at_minimum += 1
+  } else if not is_at(whole.high, reading, whole) {
+    return no_tally
+  }
+
+  Tally { stored: at_minimum }
 }
 
 // The tally of all the parts' readings, whose ends are `whole`.
