@@ -50,43 +50,56 @@ pub fn Tracker.convert(edit self, factor: F64, offset: F64) fails BadConversion 
     @tolerance.latest == (old @tolerance).latest * factor + offset
   }
 
+  conversion = checked_conversion(factor, offset)
+  before = @ends() else return
+  @check_ends(before, conversion)
+  tolerance = @tolerance.converted(conversion) else fail :overflow
+
+  proof readings_convert(self, conversion)
+  convert_heights(edit @markers, conversion)
+  @tolerance = tolerance
+  @readings = proof_only(@readings.map(reading => conversion.apply(reading)))
+
+  @refit_to_values(conversion.apply(before.low), conversion.apply(before.high))
+}
+
+// Refuses what no tracker could be converted by.
+fn checked_conversion(factor: F64, offset: F64) -> Conversion fails BadConversion {
   if factor == 0.0 { fail :zero_factor }
   if not factor.is_finite() { fail :factor_not_finite }
   if not offset.is_finite() { fail :offset_not_finite }
+  Conversion { factor, offset }
+}
 
-  count = @count()
-  if count == 0 { return }
-
-  conversion = Conversion { factor, offset }
-  first = conversion.apply(@markers[0].height)
-  last = conversion.apply(@markers[@markers.size - 1].height)
+// Refuses what this tracker's readings can't be converted by. The rest lie between the ends.
+fn Tracker.check_ends(self, ends: Ends, conversion: Conversion) fails BadConversion {
+  first = conversion.apply(ends.low)
+  last = conversion.apply(ends.high)
   if not (first.is_finite() and last.is_finite()) { fail :overflow }
-
-  spec minimum = @markers[0].height
-  spec maximum = @markers[@markers.size - 1].height
-  proof keeps_between(conversion, minimum, minimum, maximum)
-  proof ends_stay_ends(@readings, minimum, maximum, conversion)
-  proof permutation_map(heights(@markers), @readings, reading => conversion.apply(reading))
 
   // In reverse, p99 is the old p1. Only an exact tracker knows where that is.
   if first > last and not @is_exact() { fail :reverses_order }
+}
 
-  @tolerance = @tolerance.converted(conversion) else fail :overflow
-  convert_heights(edit @markers, conversion)
+// Rounding can make different readings equal, and so leave a converted tracker with just one value
+// or two. It then has to carry on as a stream of those would, with no warning. `first` and `last`
+// are what its old minimum and maximum have become.
+fn Tracker.refit_to_values(edit self, first: F64, last: F64) {
+  proved require @markers.size > 0, first.is_finite(), last.is_finite()
 
-  // Rounding can make different readings equal. If they all are, no marker lags.
   if first == last {
-    @tally = Tally { stored: count }
+    // Every reading is at every marker, so none lags.
+    @tally = Tally { stored: @count() }
     for edit marker in @markers { marker.lag = Lag.new() }
-  } else if @markers.size == count {
+  } else if @is_exact() {
+    // No other tracker can tell that three values have become two, or be turned around.
     @tally = exact_tally(@markers)
   }
 
-  if @tally.at_minimum() is not none or not differ(first, last) {
-    @tolerance = @tolerance.for_two_values(first, last)
-  }
-
-  @readings = proof_only(@readings.map(reading => conversion.apply(reading)))
+  // A stream of two values mustn't warn, so its tolerance has to fit the gap between them. To the
+  // warning, readings that are all within a rounding are one value, even if they have no tally.
+  has_at_most_two_values = @tally.at_minimum() is not none or not differ(first, last)
+  if has_at_most_two_values { @tolerance = @tolerance.for_two_values(first, last) }
 }
 
 spec fn Tracker.can_convert(self, factor: F64, offset: F64) -> Bool {

@@ -1,6 +1,32 @@
-// A lemma about converted readings.
+// Lemmas about converted readings.
 
 part of psquared
+
+// What a tracker claims of its readings and markers carries over to the converted ones.
+proof fn readings_convert(tracker: Tracker, conversion: Conversion) {
+  require tracker.markers.size > 0
+
+  spec ends = ends_of(tracker.markers)
+  spec first = conversion.apply(ends.low)
+  spec last = conversion.apply(ends.high)
+
+  require first.is_finite(), last.is_finite()
+
+  spec converted = tracker.readings.map(reading => conversion.apply(reading))
+  claim if conversion.factor < 0.0 {
+    last <= first and is_smallest(last, converted) and is_largest(first, converted)
+  } else {
+    first <= last and is_smallest(first, converted) and is_largest(last, converted)
+  }
+
+  claim if tracker.is_exact() {
+    is_permutation(heights(tracker.markers).map(it => conversion.apply(it)), converted)
+  }
+
+  keeps_between(conversion, ends.low, ends.low, ends.high)
+  ends_stay_ends(tracker.readings, ends.low, ends.high, conversion)
+  permutation_map(heights(tracker.markers), tracker.readings, reading => conversion.apply(reading))
+}
 
 // The ends are still the ends, though a negative factor swaps them.
 proof fn ends_stay_ends(readings: [F64], minimum: F64, maximum: F64, conversion: Conversion) {
