@@ -47,10 +47,8 @@ pub fn Tracker.merge(take layout: Layout, parts: [Tracker]) -> Tracker
   } else if parts.first_where(part => part.count() == count) is some(only) {
     only.markers.map(marker => Marker { ..marker, lag: Lag.new() })
   } else {
-    slopes = parts.map(part => slopes_of(part.markers))
-    place_markers(layout.marker_percents(), count, whole, height => {
-      total_up_to(parts, slopes, height)
-    })
+    pool = Pool.new(parts.map(part => part.curve()))
+    place_markers(pool, layout.marker_percents(), count, whole)
   }
 
   tolerances = parts.filter_map(part => if part.count() > 0 { part.tolerance } else { none })
@@ -102,30 +100,15 @@ fn merged_ends(parts: [Tracker]) -> Ends {
   Ends { low: minimum, high: maximum }
 }
 
-fn total_up_to(parts: [Tracker], slopes: [List<Slopes>], height: F64) -> Size {
-  proved require all_readings(parts).size <= most_merged, slopes.size == parts.size
-  proved require every at, part in parts { slopes[at].size == part.markers.size }
+// An exact part's markers know better than its tally, which takes a rounding for the same value.
+fn Tracker.curve(self) -> Curve {
+  claim result.count() == @readings.size
 
-  claim result <= all_readings(parts).size
-
-  var total = 0
-  for at, part in parts {
-    invariant 0 <= total <= all_readings(parts[..at]).size
-
-    total += part.readings_up_to(slopes[at], height)
+  if @tally.at_minimum() is some(at_minimum) and not @is_exact() {
+    Curve.of_two_values(@markers, at_minimum)
+  } else {
+    Curve.through(@markers)
   }
-
-  total
-}
-
-// About how many readings are at or below a height. It's exact if the tracker is, or if it has had
-// just two values.
-fn Tracker.readings_up_to(self, slopes: [Slopes], height: F64) -> Size {
-  proved require slopes.size == @markers.size
-
-  claim result <= @readings.size
-
-  @tallied_up_to(height) else count_up_to(@markers, slopes, height)
 }
 
 // A marker for each reading of some exact parts, in a list that has room for a full row.

@@ -13,6 +13,7 @@ part converting, merging, saving, tally, proofs/converting, proofs/merging, proo
 
 import bytes { Bytes }
 import crc
+import ./curve { Curve }
 import ./ends { Ends }
 import ./lag { Lag }
 import ./layout
@@ -21,7 +22,7 @@ import ./markers {
   height_at, height_rises_with_rank, heights, ideal_rank, in_order, insert, is_interpolated,
   is_on_line, moved_by_method, rank_of_percentile, spread_of, watch_for_lag,
 }
-import ./pooling { Slopes, count_up_to, place_markers, slopes_of }
+import ./pooling { Pool, place_markers }
 import ./rounding { differ }
 import ./tolerance { Tolerance }
 import ./units { Conversion, keeps_between }

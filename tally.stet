@@ -73,16 +73,6 @@ fn exact_tally(markers: [Marker]) -> Tally {
   Tally { stored: markers.count(marker => is_at(whole.low, marker.height, whole)) }
 }
 
-// How many readings are at or below a height that lies between the two values. It's none for any
-// other height, or with no tally, or if the markers are exact and so know better.
-fn Tracker.tallied_up_to(self, height: F64) -> Size? {
-  claim if result is some(count) { count <= @readings.size }
-
-  at_minimum = try @tally.at_minimum()
-  own = try @ends()
-  if not @is_exact() and own.low <= height < own.high { at_minimum } else { none }
-}
-
 // How many of a tracker's readings are at the low end of a larger stream that includes them. It's
 // none if any of them is a third value there.
 fn Tracker.count_at_low_end(self, whole: Ends) -> Size? {

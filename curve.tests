@@ -3,7 +3,7 @@ fn row(positions: [(F64, Size)]) -> List<Marker> {
 }
 
 fn count_in_row(markers: [Marker], height: F64) -> Size {
-  count_up_to(markers, slopes_of(markers), height)
+  Curve.through(markers).count_up_to(height)
 }
 
 test "where no rank is skipped, the count goes up at each reading, ties included" {
@@ -39,4 +39,10 @@ test "the count never falls as the height rises" (gaps: List<(u8, u16)>) {
 
   counts = List.filled_by(501, n => count_in_row(markers, top.height * (F64(n) / 500.0).powi(3)))
   expect counts.is_sorted() and counts.last() == top.rank
+}
+
+test "two values are counted by their tally, wherever the inner markers have wandered" {
+  markers = row([(1.0, 1), (1.5, 40), (3.0, 80), (4.0, 100)])
+  curve = Curve.of_two_values(markers, at_minimum: 70)
+  expect [0.9, 1.0, 2.0, 3.9, 4.0].map(height => curve.count_up_to(height)) == [0, 70, 70, 70, 100]
 }
