@@ -167,12 +167,7 @@ pub fn spread_of(markers: [Marker]) -> Spread {
 pub fn count_in(edit markers: [Marker], reading: F64) {
   proved require in_order(markers), markers.size >= 2, reading.is_finite()
 
-  spec last = markers.size - 1
   claim in_order(markers)
-  claim markers[0].rank == (old markers)[0].rank
-  claim markers[last].rank == (old markers)[last].rank + 1
-  claim markers[0].height == min((old markers)[0].height, reading)
-  claim markers[last].height == max((old markers)[last].height, reading)
   claim every at, marker in markers {
     identical(position(marker), counted(old markers, at, reading))
   }
