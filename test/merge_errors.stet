@@ -1,9 +1,9 @@
 // Measures the table under "How close a merge is" in README.md, and fails if a row there differs.
 // The seeds are fixed, so a row only changes when the package's behavior does.
-import io
 import psquared { Layout, Tracker }
 import random
 import sorted
+import ./support/readme
 
 const fleets = 101
 
@@ -71,9 +71,4 @@ fn error_row(fleet: Fleet) -> Text {
   "| {fleet.title} | {typical.chunks(2).map(pair => pair.join(", ")).join(" | ")} |"
 }
 
-fn main() -> u8 {
-  readme = io.read("README.md")
-  missing = Fleet.all.map(fleet => error_row(fleet)).filter(row => not readme.contains("\n{row}\n"))
-  for row in missing { Log.line("README.md lacks the measured row {row}") }
-  if missing.is_empty() { 0 } else { 1 }
-}
+fn main() -> u8 { readme.check_rows(Fleet.all.map(fleet => error_row(fleet))) }

@@ -1,9 +1,9 @@
 // Measures the tables under "How far to trust it" in README.md, and fails if a row there differs.
 // The seeds are fixed, so a row only changes when the package's behavior does.
-import io
 import psquared { Layout, Tracker }
 import random
 import sorted
+import ./support/readme
 
 const streams = 1000
 
@@ -140,8 +140,5 @@ fn main() -> u8 {
   for size in [300, 1000, 3000, 10_000] { rows.push(outlier_row(size)) }
   for spike in [1000, 10_000, 100_000] { rows.push(hidden_shift_row(spike)) }
 
-  readme = io.read("README.md")
-  missing = rows.filter(row => not readme.contains("\n{row}\n"))
-  for row in missing { Log.line("README.md lacks the measured row {row}") }
-  if missing.is_empty() { 0 } else { 1 }
+  readme.check_rows(rows)
 }
