@@ -34,8 +34,7 @@ test "a tracker goes from Celsius to Fahrenheit, and carries on" {
 }
 
 test "hosts that record in seconds are converted, and merge with those in milliseconds" {
-  var readings = waits(40_000)
-  for edit wait in readings[..2000] { wait *= 10.0 }
+  var readings = fleet_with_slow_host()
   for edit wait in readings[..20_000] { wait /= 1000.0 }
 
   var hosts = parts_of(readings, 2000).map(host => host.restored())
@@ -68,15 +67,11 @@ test "a warning that stands outlasts a conversion, and then saving" {
 }
 
 test "a converted stream of two values merges exactly, and never warns" {
-  readings = List.filled_by(3000, at => if at % 10 == 9 { 1.0 } else { 0.0 })
+  readings = two_values(0.0, 1.0, 10, 3000)
   part = tracker_of(readings[..1000]).converted(1000.0, 5.0)
-  var merged = Tracker.merge(usual_layout(), [part, part])
+  merged = Tracker.merge(usual_layout(), [part, part])
   expect merged.count() == 2000 and merged.estimates().map(it => it.value) == [5.0, 1005.0]
-
-  for reading in in_units(readings, 1000.0, 5.0) {
-    merged.add(reading)
-    expect merged.warning() is none
-  }
+  expect_no_warning(merged, in_units(readings, 1000.0, 5.0))
 }
 
 fn expect_refused(take tracker: Tracker, factor: F64, offset: F64, why: BadConversion) {
@@ -226,18 +221,6 @@ test "a merge can be converted twice, and remembers its flat levels in the new u
     == tracker_of(in_units(readings, 2.0, -80.0)).tolerance
 }
 
-// `usual`, but with `rare` at the end of each period.
-fn two_values(usual: F64, rare: F64, period: Run, count: Size) -> List<F64> {
-  List.filled_by(count, at => if at % period == period - 1 { rare } else { usual })
-}
-
-fn expect_no_warning(take tracker: Tracker, later: [F64]) {
-  for reading in later {
-    tracker.add(reading)
-    expect tracker.warning() is none
-  }
-}
-
 test "readings that all round to one value are counted as one value in a merge" {
   flat = tracker_of(each(two_values(1e-20, 0.0, 10, 1000), in_units(waits(1000), 1e-20, 0.0)))
     .converted(1.0, 1.0)
@@ -278,7 +261,7 @@ test "a level that's only flat after rounding is still seen past a spike" {
 test "a factor of 1 and an offset of 0 change no saved byte, whatever the readings" (
   runs: List<(Reading, Run)>,
 ) {
-  // The sum turns -0 into 0, as the ticket's formula says.
+  // Adding an offset of 0 turns -0 into 0, so these readings have no -0.
   values = runs.first_items(each(1, 2, 4)).map(((reading, count)) => (reading.value() + 0.0, count))
   tracker = tracker_of(gauge(values.filter(run => run.0.is_finite())))
   expect tracker.converted(1.0, 0.0).save() == tracker.save()
@@ -335,7 +318,7 @@ test "a steady gauge doesn't warn when its converted level is a rounding away fr
   expect_no_warning(converted, List.filled(100_000, 68.54))
 }
 
-test "nor does a gauge of two values" {
+test "a gauge of two values doesn't warn when they're converted to a rounding from its readings" {
   in_seconds = tracker_of(two_values(86.0, 186.0, 20, 1012)).converted(0.001, 0.0)
   expect_no_warning(in_seconds, two_values(0.086, 0.186, 20, 4012)[1012..])
 

@@ -135,15 +135,8 @@ test "parts at opposite ends of the floats merge to real numbers" {
   expect merged.distribution().sum(bin => bin.count) == 200
 }
 
-// Twenty hosts, of which the first is ten times as slow as the others.
-fn fleet_with_slow_host() -> List<Tracker> {
-  var readings = waits(40_000)
-  for edit wait in readings[..2000] { wait *= 10.0 }
-  parts_of(readings, 2000)
-}
-
 test "a fleet's p99 shows its one slow host" {
-  hosts = fleet_with_slow_host().map(host => Tracker.restore(usual_layout(), host.save()))
+  hosts = parts_of(fleet_with_slow_host(), 2000).map(host => host.restored())
   fleet = Tracker.merge(usual_layout(), hosts)
   expect fleet.count() == 40_000 and fleet.maximum()?.to_fixed(2) == "2140.60"
   expect fleet.is_within(50.0, 0.1, of: 14.65) and fleet.is_within(99.0, 0.1, of: 334.42)
@@ -155,11 +148,7 @@ test "a merge of 100 like hosts is close, and takes more of their waits without 
   var fleet = Tracker.merge(usual_layout(), parts_of(readings[..30_000], 300))
   expect fleet.is_within(50.0, 0.06, of: 13.83) and fleet.is_within(99.0, 0.06, of: 92.71)
 
-  for wait in readings[30_000..] {
-    fleet.add(wait)
-    expect fleet.warning() is none
-  }
-
+  expect warnings_during(edit fleet, readings[30_000..]).is_empty()
   expect fleet.is_within(50.0, 0.03, of: 13.90) and fleet.is_within(99.0, 0.03, of: 92.86)
 }
 
@@ -213,24 +202,15 @@ test "a host at another level doesn't make a merge forget the level of the rest"
 
 test "a merge of steady whole numbers doesn't warn just because they repeat" {
   readings = draw(:exponential, 30_000, each(1..=3)).map(wait => (3.0 * wait).floor())
-  var merged = Tracker.merge(usual_layout(), parts_of(readings[..20_000], each(5, 50, 2000)))
-  for reading in readings[20_000..] {
-    merged.add(reading)
-    expect merged.warning() is none
-  }
+  merged = Tracker.merge(usual_layout(), parts_of(readings[..20_000], each(5, 50, 2000)))
+  expect_no_warning(merged, readings[20_000..])
 }
 
 // Each of 100 hosts takes a turn at the stream, and then their merge follows it.
-fn expect_steady_merge(usual: F64, rare: F64, period: Period, phase: Size, turn: Size) {
-  readings = List.filled_by(100 * turn + 10_000, at => {
-    if (at + phase) % period == 0 { rare } else { usual }
-  })
-
-  var merged = Tracker.merge(usual_layout(), parts_of(readings[..100 * turn], turn))
-  for reading in readings[100 * turn..] {
-    merged.add(reading)
-    expect merged.warning() is none
-  }
+fn expect_steady_merge(usual: F64, rare: F64, period: Run, phase: Size, turn: Size) {
+  readings = two_values(usual, rare, period, 100 * turn + 10_000, phase)
+  merged = Tracker.merge(usual_layout(), parts_of(readings[..100 * turn], turn))
+  expect_no_warning(merged, readings[100 * turn..])
 }
 
 test "a merge of a steady stream of two values never warns, though its markers barely move" {
@@ -242,7 +222,7 @@ type Turn = Int where 1 <= it <= 300
 test "a merge of a steady stream of two values never warns, however rare one is" (
   usual: i8,
   rare: i8,
-  period: Period,
+  period: Run,
   phase: u16,
   turn: Turn,
 ) {
@@ -250,7 +230,7 @@ test "a merge of a steady stream of two values never warns, however rare one is"
 }
 
 test "readings within a trillionth of each other still merge as what they are" {
-  two = List.filled_by(3000, at => if at % 50 == 0 { 1e15 + 1.0 } else { 1e15 })
+  two = two_values(1e15, 1e15 + 1.0, 50, 3000, phase: 0)
   expect_true_edges(Tracker.merge(usual_layout(), parts_of(two, 100)), two)
 
   spread = each(500.0, 1500.0)

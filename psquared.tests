@@ -41,6 +41,10 @@ pub fn warnings_during(edit tracker: Tracker, readings: [F64]) -> List<Size> fai
   warned
 }
 
+pub fn expect_no_warning(take tracker: Tracker, readings: [F64]) {
+  expect warnings_during(edit tracker, readings).first() is none
+}
+
 fn Tracker.is_within(self, percent: F64, share: F64, of: F64) -> Bool {
   (@estimate(percent) - of).abs() <= share * of
 }
@@ -96,6 +100,13 @@ pub fn waits(count: Size) -> List<F64> {
 }
 
 expect waits(3).map(wait => wait.to_fixed(2)) == ["214.06", "49.29", "10.17"]
+
+// The waits of twenty hosts, 2,000 in a row for each. The first is ten times as slow as the others.
+fn fleet_with_slow_host() -> List<F64> {
+  var readings = waits(40_000)
+  for edit wait in readings[..2000] { wait *= 10.0 }
+  readings
+}
 
 // A tracker of 10^15 readings, which are 1 to 10 in equal shares.
 fn fullest_merge() -> Tracker {
@@ -320,74 +331,54 @@ test "each bin of a steady stream is right to within half a percent of all the r
   }
 }
 
-// How many readings it took to set off a warning, if they ever did.
-fn first_warning(readings: [F64]) -> Size? {
-  var tracker = tracker_of([])
-  for reading in readings {
-    tracker.add(reading)
-    if tracker.warning() is not none { return tracker.count() }
-  }
-
-  none
-}
-
 test "a steady stream never warns" {
-  expect first_warning(draw(each(Shape.all), 10_000, each(1..=3))) is none
+  expect_no_warning(tracker_of([]), draw(each(Shape.all), 10_000, each(1..=3)))
 }
 
 test "a steady stream never warns just because its readings repeat" {
   waits = draw(:exponential, 10_000, each(1..=3))
-  expect first_warning(waits.map(_ => 5.0)) is none
-  expect first_warning(waits.map(wait => (3.0 * wait).floor())) is none
-  expect first_warning(waits.map(wait => if wait < 1.0 { 0.0 } else { 1.0 })) is none
-  expect first_warning(waits.map(wait => max(wait - 1.2, 0.0))) is none
-  expect first_warning(waits.map(wait => min(wait, 3.0))) is none
+  expect_no_warning(tracker_of([]), waits.map(_ => 5.0))
+  expect_no_warning(tracker_of([]), waits.map(wait => (3.0 * wait).floor()))
+  expect_no_warning(tracker_of([]), waits.map(wait => if wait < 1.0 { 0.0 } else { 1.0 }))
+  expect_no_warning(tracker_of([]), waits.map(wait => max(wait - 1.2, 0.0)))
+  expect_no_warning(tracker_of([]), waits.map(wait => min(wait, 3.0)))
 }
 
 test "a steady count of errors that's nearly always 0 never warns" {
-  expect first_warning(List.filled_by(3000, at => if at % 300 == 299 { 1.0 } else { 0.0 })) is none
+  expect_no_warning(tracker_of([]), two_values(0.0, 1.0, 300, 3000))
 }
-
-type Period = Int where 2 <= it <= 1000
 
 test "a steady stream of two values never warns, however rare one is" (
   usual: i8,
   rare: i8,
-  period: Period,
+  period: Run,
   phase: u16,
 ) {
-  readings = List.filled_by(2000, at => F64(if (at + phase) % period == 0 { rare } else { usual }))
-  expect first_warning(readings) is none
+  expect_no_warning(tracker_of([]), two_values(F64(usual), F64(rare), period, 2000, phase))
 }
 
 test "two huge values at regular intervals never warn" {
   (usual, period, count) = each((0.0, 200, 400_000), (-1e308, 500, 100_000))
-  readings = List.filled_by(count, at => if (at + 1) % period == 0 { 1e308 } else { usual })
-  expect first_warning(readings) is none
+  expect_no_warning(tracker_of([]), two_values(usual, 1e308, period, count))
 }
 
 test "a steady stream of two values never warns, however large they are" (
   usual: i8,
   rare: i8,
-  period: Period,
+  period: Run,
 ) {
-  readings = List.filled_by(20_000, at => F64(if (at + 1) % period == 0 { rare } else { usual }))
-  expect first_warning(readings.map(reading => reading / 128.0 * F64.max_value())) is none
+  readings = two_values(F64(usual), F64(rare), period, 20_000)
+  expect_no_warning(tracker_of([]), readings.map(reading => reading / 128.0 * F64.max_value()))
 }
 
 test "two neighboring floats at regular intervals never warn" {
   next = F64(1.5).nextafter(2.0)
-  expect first_warning(List.filled_by(100_000, at => if at % 20 == 19 { next } else { 1.5 }))
-    is none
+  expect_no_warning(tracker_of([]), two_values(1.5, next, 20, 100_000))
 }
 
 test "markers that crowd into a tail don't warn while they wait for room there" {
   named: List<F64> = each([90.0, 95.0, 99.0, 99.9, 99.99], [0.01, 0.1, 1.0, 5.0, 10.0])
-  var tracker = Tracker.new(Layout.new(named))
-  for reading in draw(:normal, 10_000, each(1..=3)) {
-    tracker.add(reading)
-    expect tracker.warning() is none
-  }
+  expect_no_warning(tracker_of([], named), draw(:normal, 10_000, each(1..=3)))
 }
 
 test "a rising stream leaves markers too low, and a falling one leaves them too high" {
@@ -451,12 +442,9 @@ fn wait_or_timeout(at: Int, scale: F64 = 1.0) -> F64 {
 }
 
 test "a steady service with timeouts doesn't warn of markers that weren't named" {
+  readings = List.filled_by(3000, at => wait_or_timeout(at))
   var tracker = tracker_of([])
-  for at in 0..3000 {
-    tracker.add(wait_or_timeout(at))
-    if tracker.count() >= 1000 { expect tracker.warning() is none }
-  }
-
+  expect warnings_during(edit tracker, readings).all(count => count < 1000)
   expect tracker.estimates().map(it => it.value.to_fixed(2)) == ["1.53", "29977.43"]
 
   // README.md gives this as its example of what goes without a warning.
@@ -472,7 +460,8 @@ test "when that service slows down, the warning names the median alone" {
 test "a shift of one standard deviation warns within 200 readings" {
   shift = each(1.0, -1.0)
   readings = draw(:normal, 5000, 1) + draw(:normal, 200, 2).map(reading => reading + shift)
-  expect first_warning(readings) is some(count) and count > 5000
+  var tracker = tracker_of([])
+  expect warnings_during(edit tracker, readings).first() is some(count) and count > 5000
 }
 
 test "waits that triple warn, even if one in fifty is a timeout" {
@@ -518,6 +507,11 @@ test "whatever outliers came before, a percentile that the readings leave behind
 }
 
 pub type Run = Int where 1 <= it <= 1000
+
+// `usual`, but with `rare` once in each period. It comes last there, or first if `phase` is 0.
+pub fn two_values(usual: F64, rare: F64, period: Run, count: Size, phase: Size = 1) -> List<F64> {
+  List.filled_by(count, at => if (at + phase) % period == 0 { rare } else { usual })
+}
 
 // A gauge that holds each value for so many readings.
 pub fn gauge(runs: [(F64, Run)]) -> List<F64> {
@@ -602,11 +596,11 @@ test "a brief spike of several values doesn't hide a shift" {
 
 test "brief spikes of nearly the same height aren't taken for a shift" {
   rounds = List.filled_by(30, n => gauge([(20.0, 200), (30_000.0 + F64(n % 3), 3)]))
-  expect first_warning(rounds.join([])) is none
+  expect_no_warning(tracker_of([]), rounds.join([]))
 }
 
 test "a spike with no shift never warns" {
-  expect first_warning(gauge([(20.0, 1000), (30_000.0, each(1, 5, 10)), (20.0, 1000)])) is none
+  expect_no_warning(tracker_of([]), gauge([(20.0, 1000), (30_000.0, each(1, 5, 10)), (20.0, 1000)]))
 }
 
 test "warnings don't depend on the readings' unit, or on where their zero is" {
@@ -625,7 +619,7 @@ test "warnings don't depend on the readings' unit, or on where their zero is" {
 test "readings of up to half the largest float are followed just as small ones are" (
   tenths: List<Tenths>,
   values: (i8, i8, i8),
-  period: Period,
+  period: Run,
   seed: u16,
 ) {
   huge = F64(1.0).ldexp(1016)
@@ -726,10 +720,7 @@ fn expect_warning_passes(from: F64, readings: [F64], named: [F64] = [50.0, 99.0]
     and (if readings[99] > from { warning.too_low } else { warning.too_high }).has(50.0)
 
   for reading in readings[100..9999] { tracker.add(reading) }
-  for reading in readings[9999..] {
-    tracker.add(reading)
-    expect tracker.warning() is none
-  }
+  expect_no_warning(tracker, readings[9999..])
 }
 
 test "a smoothed gauge's warning ends once it has settled" {
@@ -741,13 +732,8 @@ test "a smoothed gauge's warning ends once it has settled" {
 // How many readings there had been at the last warning, or 0 if there was none. It names only 50,
 // since a long glide from above leaves the true p99 above the level.
 fn last_warning(readings: [F64]) -> Size {
-  var tracker = tracker_of([], named: [50.0]), last = 0
-  for reading in readings {
-    tracker.add(reading)
-    if tracker.warning() is not none { last = tracker.count() }
-  }
-
-  last
+  var tracker = tracker_of([], named: [50.0])
+  warnings_during(edit tracker, readings).last() else 0
 }
 
 type Percent = Int where 1 <= it <= 95
