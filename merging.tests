@@ -39,17 +39,6 @@ test "a merge reports by the layout that it was given" {
   expect merged.estimates().map(it => it.percent) == [99.0, 50.0, 50.0, 100.0]
 }
 
-fn expect_true_edges(merged: Tracker, readings: [F64]) {
-  rising = readings.sorted()
-  var rank = 0
-  for bin in merged.distribution() {
-    rank += bin.count
-    expect bin.high == rising[rank - 1]
-  }
-
-  expect rank == readings.size
-}
-
 test "200 exact parts of squares merge to true edges" {
   squares = List.filled_by(1000, at => F64(at / 5 + 1 + 200 * (at % 5)).powi(2))
   merged = Tracker.merge(usual_layout(), parts_of(squares, 5))

@@ -1,79 +1,9 @@
+// The helpers that the package's tests share. The tests of a part of psquared see all of them, and
+// other tests import the `pub` ones.
+
 import random
-import ./textbook { Textbook }
 
-// Unless others are named, it tracks the median and the 99th percentile, with seven markers.
-pub fn tracker_of(readings: [F64], named: [F64] = [50.0, 99.0]) -> Tracker
-    fails NotFinite | layout.BadPercentile {
-  var tracker = Tracker.new(Layout.new(named))
-  for reading in readings { tracker.add(reading) }
-  tracker
-}
-
-fn Tracker.estimate(self, percent: F64) -> F64 { @percentile(percent) else panic("no readings") }
-
-// Deals the readings out to trackers, `size` in a row to each.
-pub fn parts_of(readings: [F64], size: Size, named: [F64] = [50.0, 99.0]) -> List<Tracker>
-    fails NotFinite | layout.BadPercentile {
-  readings.chunks(size).map(chunk => tracker_of(chunk, named))
-}
-
-pub fn running_total(parts: [Tracker], named: [F64] = [50.0, 99.0]) -> Tracker
-    fails TooManyReadings | layout.BadPercentile | layout.LayoutMismatch {
-  layout = Layout.new(named)
-  var total = Tracker.new(layout)
-  for part in parts { total = Tracker.merge(layout, [total, part]) }
-  total
-}
-
-pub fn rounded_estimates(tracker: Tracker) -> List<Text> {
-  tracker.estimates().map(estimate => estimate.value.to_fixed(2))
-}
-
-// Adds the readings, and lists those after which there was a warning. The first reading is 1.
-pub fn warnings_during(edit tracker: Tracker, readings: [F64]) -> List<Size> fails NotFinite {
-  var warned = List<Size>()
-  for at, reading in readings {
-    tracker.add(reading)
-    if tracker.warning() is not none { warned.push(at + 1) }
-  }
-
-  warned
-}
-
-pub fn expect_no_warning(take tracker: Tracker, readings: [F64]) {
-  expect warnings_during(edit tracker, readings).first() is none
-}
-
-fn Tracker.is_within(self, percent: F64, share: F64, of: F64) -> Bool {
-  (@estimate(percent) - of).abs() <= share * of
-}
-
-fn Tracker.restored(self) -> Tracker { Tracker.restore(@layout, @save()) }
-
-fn expect_same_answers(one: Tracker, other: Tracker) {
-  expect one.count() == other.count() and one.is_exact() == other.is_exact()
-  expect one.minimum() == other.minimum() and one.maximum() == other.maximum()
-  expect one.estimates() == other.estimates() and one.distribution() == other.distribution()
-  expect one.warning() == other.warning()
-}
-
-fn refusal_text<E: Shown>(call: fn() fails E) -> Text {
-  call() catch refusal { return "{refusal}" }
-  "it wasn't refused"
-}
-
-// How many readings are at the minimum, if the rest are at the maximum. It shares no code with
-// tally.stet, which it's there to check.
-fn plain_tally(readings: [F64]) -> Size? {
-  minimum = try readings.min()
-  maximum = try readings.max()
-  counts = [minimum, maximum].map(end => readings.count(reading => {
-    rounding = 1e-12 * max(reading.abs(), end.abs())
-    (reading - end).abs() <= min(rounding, 0.01 * (maximum - minimum))
-  }))
-
-  if minimum == maximum or counts.sum() == readings.size { counts[0] } else { none }
-}
+// Streams of readings.
 
 type Shape = uniform | normal | exponential | lognormal
 
@@ -86,8 +16,6 @@ fn draw(shape: Shape, count: Size, seed: Int) -> List<F64> {
     :lognormal => rng.normal().exp()
   })
 }
-
-pub fn usual_layout() -> Layout fails layout.BadPercentile { Layout.new([50.0, 99.0]) }
 
 // The first of a fixed stream of exponential waits, whose mean is 20.
 pub fn waits(count: Size) -> List<F64> {
@@ -107,14 +35,25 @@ fn fleet_with_slow_host() -> List<F64> {
   readings
 }
 
-// A tracker of 10^15 readings, which are 1 to 10 in equal shares.
-fn fullest_merge() -> Tracker {
-  var tracker = tracker_of(List.filled_by(10, n => F64(n + 1)))
-  for _ in 0..14 {
-    tracker = Tracker.merge(usual_layout(), List.filled(10, tracker))
-  }
+pub type Run = Int where 1 <= it <= 1000
 
-  tracker
+// A gauge that holds each value for so many readings.
+pub fn gauge(runs: [(F64, Run)]) -> List<F64> {
+  runs.flat_map(((value, count)) => List.filled(count, value))
+}
+
+// `usual`, but with `rare` once in each period. It comes last there, or first if `phase` is 0.
+pub fn two_values(usual: F64, rare: F64, period: Run, count: Size, phase: Size = 1) -> List<F64> {
+  List.filled_by(count, at => if (at + phase) % period == 0 { rare } else { usual })
+}
+
+// Each reading is worked out from the one before.
+pub fn glide(from: F64, count: Size, step: fn(F64) -> F64) -> List<F64> {
+  var value = from
+  List.filled_by(count, _ => {
+    value = step(value)
+    value
+  })
 }
 
 // Floats of every kind, with the awkward ones made common.
@@ -129,217 +68,86 @@ fn Reading.value(self) -> F64 {
   }
 }
 
+fn finite_values(stream: [Reading]) -> List<F64> {
+  stream.map(reading => reading.value()).filter(value => value.is_finite())
+}
+
+// Layouts and trackers.
+
+pub fn usual_layout() -> Layout fails layout.BadPercentile { Layout.new([50.0, 99.0]) }
+
 type Tenths = Int where 0 <= it <= 1000
 
 fn as_percents(named: [Tenths]) -> List<F64> { named.map(n => F64(n) / 10.0) }
 
 fn layout_of(named: [Tenths]) -> Layout { Layout.new(as_percents(named)) }
 
-fn finite_values(stream: [Reading]) -> List<F64> {
-  stream.map(reading => reading.value()).filter(value => value.is_finite())
+// Unless others are named, it tracks the median and the 99th percentile, with seven markers.
+pub fn tracker_of(readings: [F64], named: [F64] = [50.0, 99.0]) -> Tracker
+    fails NotFinite | layout.BadPercentile {
+  var tracker = Tracker.new(Layout.new(named))
+  for reading in readings { tracker.add(reading) }
+  tracker
 }
 
-test "a steady stream never warns" {
-  expect_no_warning(tracker_of([]), draw(each(Shape.all), 10_000, each(1..=3)))
+// Deals the readings out to trackers, `size` in a row to each.
+pub fn parts_of(readings: [F64], size: Size, named: [F64] = [50.0, 99.0]) -> List<Tracker>
+    fails NotFinite | layout.BadPercentile {
+  readings.chunks(size).map(chunk => tracker_of(chunk, named))
 }
 
-test "a steady stream never warns just because its readings repeat" {
-  waits = draw(:exponential, 10_000, each(1..=3))
-  expect_no_warning(tracker_of([]), waits.map(_ => 5.0))
-  expect_no_warning(tracker_of([]), waits.map(wait => (3.0 * wait).floor()))
-  expect_no_warning(tracker_of([]), waits.map(wait => if wait < 1.0 { 0.0 } else { 1.0 }))
-  expect_no_warning(tracker_of([]), waits.map(wait => max(wait - 1.2, 0.0)))
-  expect_no_warning(tracker_of([]), waits.map(wait => min(wait, 3.0)))
+pub fn running_total(parts: [Tracker], named: [F64] = [50.0, 99.0]) -> Tracker
+    fails TooManyReadings | layout.BadPercentile | layout.LayoutMismatch {
+  layout = Layout.new(named)
+  var total = Tracker.new(layout)
+  for part in parts { total = Tracker.merge(layout, [total, part]) }
+  total
 }
 
-test "a steady count of errors that's nearly always 0 never warns" {
-  expect_no_warning(tracker_of([]), two_values(0.0, 1.0, 300, 3000))
-}
-
-test "a steady stream of two values never warns, however rare one is" (
-  usual: i8,
-  rare: i8,
-  period: Run,
-  phase: u16,
-) {
-  expect_no_warning(tracker_of([]), two_values(F64(usual), F64(rare), period, 2000, phase))
-}
-
-test "two huge values at regular intervals never warn" {
-  (usual, period, count) = each((0.0, 200, 400_000), (-1e308, 500, 100_000))
-  expect_no_warning(tracker_of([]), two_values(usual, 1e308, period, count))
-}
-
-test "a steady stream of two values never warns, however large they are" (
-  usual: i8,
-  rare: i8,
-  period: Run,
-) {
-  readings = two_values(F64(usual), F64(rare), period, 20_000)
-  expect_no_warning(tracker_of([]), readings.map(reading => reading / 128.0 * F64.max_value()))
-}
-
-test "two neighboring floats at regular intervals never warn" {
-  next = F64(1.5).nextafter(2.0)
-  expect_no_warning(tracker_of([]), two_values(1.5, next, 20, 100_000))
-}
-
-test "markers that crowd into a tail don't warn while they wait for room there" {
-  named: List<F64> = each([90.0, 95.0, 99.0, 99.9, 99.99], [0.01, 0.1, 1.0, 5.0, 10.0])
-  expect_no_warning(tracker_of([], named), draw(:normal, 10_000, each(1..=3)))
-}
-
-test "a rising stream leaves markers too low, and a falling one leaves them too high" {
-  rising = List.filled_by(5000, n => F64(n))
-  expect tracker_of(rising).warning() == DriftWarning { too_low: [50.0, 99.0], too_high: [] }
-  expect tracker_of(rising.reversed()).warning()
-    == DriftWarning { too_low: [], too_high: [50.0, 99.0] }
-}
-
-test "a warning lists each named percentile once, in rising order, and never 100" {
-  rising = List.filled_by(5000, n => F64(n))
-  expect tracker_of(rising, named: [99.0, 50.0, 50.0, 100.0]).warning()
-    == DriftWarning { too_low: [50.0, 99.0], too_high: [] }
-  expect tracker_of(rising, named: [99.0]).warning()
-    == DriftWarning { too_low: [99.0], too_high: [] }
-}
-
-test "a layout that names nothing between 0 and 100 is watched as 50" {
-  named: List<F64> = each([], [0.0, 100.0])
-  falling = List.filled_by(5000, n => F64(4999 - n))
-  expect tracker_of(falling, named).warning() == DriftWarning { too_low: [], too_high: [50.0] }
-}
-
-test "in any layout, a warning lists just the named percentiles whose markers lag" (
-  tenths: List<Tenths>,
-  shape: Shape,
-  seed: u16,
-  trend: i8,
-) {
-  named = tenths.first_items(6)
-  percents = Textbook.new(as_percents(named)).percents
-  var watched = as_percents(Set.of(named.filter(n => 0 < n < 1000)).keys().sorted())
-  if watched.is_empty() { watched.push(50.0) }
-
-  var tracker = Tracker.new(layout_of(named))
-  for at, drawn in draw(shape, 300, seed) {
-    tracker.add(drawn + F64(at * trend) / 1000.0)
-    var expected = DriftWarning { too_low: [], too_high: [] }
-    for place, marker in tracker.markers {
-      if not watched.has(percents[place]) { continue }
-      if marker.lag.is_too_low() { expected.too_low.push(percents[place]) }
-      if marker.lag.is_too_high() { expected.too_high.push(percents[place]) }
-    }
-
-    if expected.too_low.is_empty() and expected.too_high.is_empty() {
-      expect tracker.warning() is none
-    } else {
-      expect tracker.warning() == expected
-    }
-  }
-}
-
-test "a percentile is listed once, even if a halfway marker rounds to it" {
-  named = [50.0, F64(50.0).nextafter(100.0)]
-  expect tracker_of(List.filled_by(5000, n => F64(n)), named).warning()?.too_low == copy named[..]
-}
-
-// Waits run from `scale` to twice that, apart from one in fifty, which is a timeout.
-fn wait_or_timeout(at: Int, scale: F64 = 1.0) -> F64 {
-  if at % 50 == 49 { 30_000.0 } else { scale * (1.0 + F64(37 * at % 100) / 100.0) }
-}
-
-test "a steady service with timeouts doesn't warn of markers that weren't named" {
-  readings = List.filled_by(3000, at => wait_or_timeout(at))
-  var tracker = tracker_of([])
-  expect warnings_during(edit tracker, readings).all(count => count < 1000)
-  expect tracker.estimates().map(it => it.value.to_fixed(2)) == ["1.53", "29977.43"]
-
-  // README.md gives this as its example of what goes without a warning.
-  expect tracker.estimate(74.5).to_fixed(0) == "32"
-  expect tracker.distribution()[2].high.to_fixed(0) == "22"
-}
-
-test "when that service slows down, the warning names the median alone" {
-  waits = List.filled_by(3200, at => wait_or_timeout(at, scale: if at < 3000 { 1.0 } else { 3.0 }))
-  expect tracker_of(waits).warning() == DriftWarning { too_low: [50.0], too_high: [] }
-}
-
-test "a shift of one standard deviation warns within 200 readings" {
-  shift = each(1.0, -1.0)
-  readings = draw(:normal, 5000, 1) + draw(:normal, 200, 2).map(reading => reading + shift)
-  var tracker = tracker_of([])
-  expect warnings_during(edit tracker, readings).first() is some(count) and count > 5000
-}
-
-test "waits that triple warn, even if one in fifty is a timeout" {
-  var waits = draw(:normal, 21_000, 1).map(drawn => (0.3 * drawn).exp())
-  for edit wait in waits[20_000..] { wait *= 3.0 }
-  for at in 49..waits.size by 50 { waits[at] = 30_000.0 }
-  expect tracker_of(waits).warning() is some(warning) and warning.too_low.has(50.0)
-}
-
-test "one wild outlier doesn't hide a later shift" {
-  var readings = draw(:normal, 1000, 1) + draw(:normal, 200, 2).map(reading => reading + 1.0)
-  readings[500] = 100_000.0
-  expect tracker_of(readings).warning() is some(warning) and warning.too_low.has(50.0)
-}
-
-test "whatever outliers came before, a percentile that the readings leave behind is named" (
-  tenths: List<Tenths>,
-  outliers: List<Reading>,
-  shape: Shape,
-  seed: u16,
-) {
-  var earlier = draw(shape, 1000, seed), rng = random.new(seed)
-  for outlier in finite_values(outliers) { earlier[rng.below(earlier.size)] = outlier }
-
-  layout = layout_of([500] + tenths.first_items(3))
-  var tracker = Tracker.new(layout)
-  for reading in earlier { tracker.add(reading) }
-
-  level = each(50.0, -50.0)
-  var offsets = List<List<F64>>()
-  for drawn in draw(:uniform, 100, seed) {
-    offsets.push(tracker.markers.map(marker => level + drawn - marker.height))
-    tracker.add(level + drawn)
+// A tracker of 10^15 readings, which are 1 to 10 in equal shares.
+fn fullest_merge() -> Tracker {
+  var tracker = tracker_of(List.filled_by(10, n => F64(n + 1)))
+  for _ in 0..14 {
+    tracker = Tracker.merge(usual_layout(), List.filled(10, tracker))
   }
 
-  // A hundred readings on one side can be chance for a marker in a tail, but not for the others.
-  warning = tracker.warning() else DriftWarning { too_low: [], too_high: [] }
-  for at, percent in layout.marker_percents() {
-    if not (25.0 <= percent <= 75.0 and layout.named_percents().has(percent)) { continue }
-    if offsets.all(offset => offset[at] > 0.1) { expect warning.too_low.has(percent) }
-    if offsets.all(offset => offset[at] < -0.1) { expect warning.too_high.has(percent) }
+  tracker
+}
+
+fn Tracker.restored(self) -> Tracker { Tracker.restore(@layout, @save()) }
+
+// Ways to read a tracker.
+
+fn Tracker.estimate(self, percent: F64) -> F64 { @percentile(percent) else panic("no readings") }
+
+pub fn rounded_estimates(tracker: Tracker) -> List<Text> {
+  tracker.estimates().map(estimate => estimate.value.to_fixed(2))
+}
+
+fn Tracker.is_within(self, percent: F64, share: F64, of: F64) -> Bool {
+  (@estimate(percent) - of).abs() <= share * of
+}
+
+// Adds the readings, and lists those after which there was a warning. The first reading is 1.
+pub fn warnings_during(edit tracker: Tracker, readings: [F64]) -> List<Size> fails NotFinite {
+  var warned = List<Size>()
+  for at, reading in readings {
+    tracker.add(reading)
+    if tracker.warning() is not none { warned.push(at + 1) }
   }
+
+  warned
 }
 
-pub type Run = Int where 1 <= it <= 1000
-
-// `usual`, but with `rare` once in each period. It comes last there, or first if `phase` is 0.
-pub fn two_values(usual: F64, rare: F64, period: Run, count: Size, phase: Size = 1) -> List<F64> {
-  List.filled_by(count, at => if (at + phase) % period == 0 { rare } else { usual })
+fn refusal_text<E: Shown>(call: fn() fails E) -> Text {
+  call() catch refusal { return "{refusal}" }
+  "it wasn't refused"
 }
 
-// A gauge that holds each value for so many readings.
-pub fn gauge(runs: [(F64, Run)]) -> List<F64> {
-  runs.flat_map(((value, count)) => List.filled(count, value))
-}
+// Checks.
 
-test "a spike doesn't hide a shift up between two flat levels" {
-  tracker = tracker_of(gauge([(20.0, 1000), (30_000.0, 1), (60.0, 100)]))
-  expect tracker.estimate(50.0).to_fixed(2) == "22.28"
-  expect tracker.warning() is some(warning) and warning.too_low.has(50.0)
-}
-
-test "a spike that repeats doesn't hide a shift down" {
-  tracker = tracker_of(gauge([(20.0, 1000), (30_000.0, 5), (5.0, 100)]))
-  expect tracker.warning() is some(warning) and warning.too_high.has(50.0)
-}
-
-test "a spike down doesn't hide a shift up" {
-  tracker = tracker_of(gauge([(0.0, 1000), (-1000.0, 1), (10.0, 100)]))
-  expect tracker.warning() is some(warning) and warning.too_low.has(50.0)
+pub fn expect_no_warning(take tracker: Tracker, readings: [F64]) {
+  expect warnings_during(edit tracker, readings).first() is none
 }
 
 // Adds 100 readings of a new level. If p50 stays nearer the old one, the warning has to name it,
@@ -357,242 +165,33 @@ fn expect_shift_noticed(take tracker: Tracker, from: F64, to: F64) {
     and (if from < to { warning.too_low } else { warning.too_high }).has(50.0)
 }
 
-test "no spike of one value hides a shift between flat levels" (
-  tenths: List<Tenths>,
-  levels: (Reading, Reading),
-  spike: Reading,
-  held: Run,
-  repeats: Run,
-) {
-  [from, to, peak] = finite_values([levels.0, levels.1, spike]) else return
-  readings = gauge([(from, held), (peak, each(1, 5, repeats))])
-  expect_shift_noticed(tracker_of(readings, as_percents([500] + tenths.first_items(6))), from, to)
+fn expect_same_answers(one: Tracker, other: Tracker) {
+  expect one.count() == other.count() and one.is_exact() == other.is_exact()
+  expect one.minimum() == other.minimum() and one.maximum() == other.maximum()
+  expect one.estimates() == other.estimates() and one.distribution() == other.distribution()
+  expect one.warning() == other.warning()
 }
 
-test "whatever came before the old level, a spike doesn't hide the shift" (
-  earlier: List<(Reading, Run)>,
-  from: i8,
-  to: i8,
-  spike: Reading,
-  repeats: Run,
-) {
-  peak = if spike.value().is_finite() { spike.value() } else { return }
-  runs = earlier.first_items(4).map(((reading, count)) => (reading.value(), count))
-  history = gauge(runs.filter(run => run.0.is_finite()))
-  readings = history + gauge([(F64(from), 1000), (peak, each(1, 5, repeats))])
-  expect_shift_noticed(tracker_of(readings), F64(from), F64(to))
-}
-
-test "a shift of a billionth is noticed" {
-  (from, to) = each((20.0, 20.000001), (1e9, 1e9 + 1.0))
-  expect tracker_of(gauge([(from, 1000), (to, 100)])).warning() is some(warning)
-    and warning.too_low.has(50.0)
-}
-
-test "a shift of the smallest float is noticed too" {
-  (from, to) = each((9, 10), (11, 12))
-  tiny = F64.from_bits(1)
-  tracker = tracker_of(gauge([(tiny * F64(from), 1000), (0.0, 1), (tiny * F64(to), 100)]))
-  expect tracker.warning() is some(warning) and warning.too_low.has(50.0)
-}
-
-test "a brief spike of several values doesn't hide a shift" {
-  spike = gauge([(30_000.0, 1), (50_000.0, 9), (40_000.0, 2)])
-  tracker = tracker_of(gauge([(20.0, 1000)]) + spike + gauge([(5.0, 100)]))
-  expect tracker.warning() is some(warning) and warning.too_high.has(50.0)
-}
-
-test "brief spikes of nearly the same height aren't taken for a shift" {
-  rounds = List.filled_by(30, n => gauge([(20.0, 200), (30_000.0 + F64(n % 3), 3)]))
-  expect_no_warning(tracker_of([]), rounds.join([]))
-}
-
-test "a spike with no shift never warns" {
-  expect_no_warning(tracker_of([]), gauge([(20.0, 1000), (30_000.0, each(1, 5, 10)), (20.0, 1000)]))
-}
-
-test "warnings don't depend on the readings' unit, or on where their zero is" {
-  (scale, zero) = each((1e-300, 0.0), (1e307, 0.0), (1.0, 1000.0), (1.0, -1000.0))
-  var plain = tracker_of([]), converted = tracker_of([])
-  for reading in draw(:normal, 1000, 1) + draw(:normal, 300, 2).map(reading => reading + 1.0) {
-    plain.add(reading)
-    converted.add(zero + scale * reading)
-    expect converted.warning() == plain.warning()
+fn expect_true_edges(merged: Tracker, readings: [F64]) {
+  rising = readings.sorted()
+  var rank = 0
+  for bin in merged.distribution() {
+    rank += bin.count
+    expect bin.high == rising[rank - 1]
   }
 
-  expect plain.warning() is not none
+  expect rank == readings.size
 }
 
-// A power of two changes no rounding, so this asks for the very same answers.
-test "readings of up to half the largest float are followed just as small ones are" (
-  tenths: List<Tenths>,
-  values: (i8, i8, i8),
-  period: Run,
-  seed: u16,
-) {
-  huge = F64(1.0).ldexp(1016)
-  named = as_percents(tenths.first_items(3))
-  var small = tracker_of([], named), large = tracker_of([], named), rng = random.new(seed)
-  is_mixed = each(false, true)
-  for at in 0..3000 {
-    usual = if is_mixed and rng.chance(0.5) { values.0 } else { values.1 }
-    reading = F64(if at % period == 0 { values.2 } else { usual }) + 0.5
-    small.add(reading)
-    large.add(reading * huge)
-    expect large.warning() == small.warning()
-  }
+// How many readings are at the minimum, if the rest are at the maximum. It shares no code with
+// tally.stet, which it's there to check.
+fn plain_tally(readings: [F64]) -> Size? {
+  minimum = try readings.min()
+  maximum = try readings.max()
+  counts = [minimum, maximum].map(end => readings.count(reading => {
+    rounding = 1e-12 * max(reading.abs(), end.abs())
+    (reading - end).abs() <= min(rounding, 0.01 * (maximum - minimum))
+  }))
 
-  expect large.distribution().map(bin => (bin.high / huge, bin.count))
-    == small.distribution().map(bin => (bin.high, bin.count))
+  if minimum == maximum or counts.sum() == readings.size { counts[0] } else { none }
 }
-
-// The evidence against one side of a marker, after one more reading. It shares no code with
-// lag.stet, which it's there to check.
-fn plain_evidence(before: F64, landed_there: Bool, fair_share: F64) -> F64 {
-  if landed_there {
-    min(before + 1.0 - fair_share, 40.0)
-  } else {
-    max(before - 2.0 * fair_share, 0.0)
-  }
-}
-
-test "in any layout, a reading is weighed against the markers as they stood before it came" (
-  tenths: List<Tenths>,
-  shape: Shape,
-  seed: u16,
-  trend: i8,
-) {
-  named = tenths.first_items(6)
-  percents = Textbook.new(as_percents(named)).percents
-  var readings = draw(shape, 200, seed)
-  for at in 0..readings.size { readings[at] += F64(at * trend) / 1000.0 }
-
-  var tracker = Tracker.new(layout_of(named))
-  for count, reading in readings {
-    before = tracker.markers
-    tracker.add(reading)
-    if count < percents.size { continue }
-
-    // Each change so far limits the tolerance, and an older one limits it less.
-    limits = List.filled_by(count, age => {
-      (readings[count - age] - readings[count - age - 1]).abs() / 20.0 * F64(1.5).pow(F64(age))
-    })
-
-    tolerance = limits.min() else panic("no readings")
-    expect (tracker.tolerance.width - tolerance).abs() <= 1e-9
-
-    for at in 1..before.size - 1 {
-      marker = before[at]
-      below = F64(marker.rank) / F64(count + 1)
-      too_low = plain_evidence(marker.lag.too_low, reading > marker.height + tolerance, 1.0 - below)
-      too_high = plain_evidence(marker.lag.too_high, reading < marker.height - tolerance, below)
-      expect (tracker.markers[at].lag.too_low - too_low).abs() <= 1e-9
-      expect (tracker.markers[at].lag.too_high - too_high).abs() <= 1e-9
-    }
-  }
-}
-
-test "a tail that grows warns about the high percentile alone" {
-  var readings = draw(:exponential, 22_000, 1)
-  for at in 20_000..22_000 by 25 { readings[at] += 20.0 }
-  expect tracker_of(readings).warning() == DriftWarning { too_low: [99.0], too_high: [] }
-}
-
-test "after a burst, the warning lasts until the last named marker has come back" {
-  burst = draw(:uniform, 20_000, 1) + List.filled(60, 2.0)
-  expect tracker_of(burst).warning()?.too_low == [50.0, 99.0]
-
-  recovering = burst + draw(:uniform, 5000, 2)
-  expect tracker_of(recovering).estimate(99.5) > 1.1 and tracker_of(recovering).warning() is none
-  expect tracker_of(recovering, named: [50.0, 99.0, 99.5]).warning()
-    == DriftWarning { too_low: [], too_high: [99.5] }
-
-  named: List<F64> = each([50.0, 99.0], [50.0, 99.0, 99.5])
-  recovered = tracker_of(burst + draw(:uniform, 20_000, 2), named)
-  expect recovered.estimate(99.5) < 1.01 and recovered.warning() is none
-}
-
-// Each reading is worked out from the one before.
-pub fn glide(from: F64, count: Size, step: fn(F64) -> F64) -> List<F64> {
-  var value = from
-  List.filled_by(count, _ => {
-    value = step(value)
-    value
-  })
-}
-
-// A gauge holds `from` and then glides. The warning has to come, and to be over by the 10,000th.
-fn expect_warning_passes(from: F64, readings: [F64], named: [F64] = [50.0, 99.0]) {
-  var tracker = tracker_of(gauge([(from, 1000)]) + readings[..100], named)
-  expect tracker.warning() is some(warning)
-    and (if readings[99] > from { warning.too_low } else { warning.too_high }).has(50.0)
-
-  for reading in readings[100..9999] { tracker.add(reading) }
-  expect_no_warning(tracker, readings[9999..])
-}
-
-test "a smoothed gauge's warning ends once it has settled" {
-  expect_warning_passes(20.0, glide(20.0, 100_000, x => (x + 60.0) / 2.0))
-  expect_warning_passes(0.0, glide(0.0, 100_000, x => 0.99 * x + 0.2))
-  expect_warning_passes(20.0, glide(20.0, 100_000, x => x / 2.0), named: [50.0])
-}
-
-// How many readings there had been at the last warning, or 0 if there was none. It names only 50,
-// since a long glide from above leaves the true p99 above the level.
-fn last_warning(readings: [F64]) -> Size {
-  var tracker = tracker_of([], named: [50.0])
-  warnings_during(edit tracker, readings).last() else 0
-}
-
-type Percent = Int where 1 <= it <= 95
-
-// Where a gauge has been before it heads for a level.
-type Past = flat | noisy | pulse | round_trip
-
-test "however a gauge glides to a level, its warning ends about as soon as after a jump" (
-  levels: (i8, i8),
-  past: Past,
-  weight: Percent,
-) {
-  (from, to, share) = (F64(levels.0), F64(each(levels.1, 0)), F64(weight) / 100.0)
-  earlier = match past {
-    :flat => gauge([(from, 1000)])
-    :noisy => draw(:normal, 1000, weight).map(noise => from + noise)
-    :pulse => gauge([(to, 1000), (from, 1)])
-    :round_trip => gauge([(to, 1000), (from, 100)])
-  }
-
-  smoothed = glide(from, 12_000, x => (1.0 - share) * x + share * to)
-  windowed = glide(from, weight, x => x + (to - from) / F64(weight + 1)) + List.filled(12_000, to)
-  for later in [smoothed, windowed] {
-    // A slow decay toward 0 takes longer than this to settle.
-    settled = later.find_where(reading => reading == later.last()) else never
-    if settled > 4000 { continue }
-
-    jumped = last_warning(earlier + List.filled(12_000, to))
-    expect last_warning(earlier + later) <= 2 * max(jumped, 2000 + settled)
-  }
-}
-
-test "a noisy gauge that sticks a little way off still warns, wherever it began" (
-  first: i8,
-  seed: u16,
-) {
-  // With seed 30,415, two of the last readings happen to be very close.
-  noisy = [F64(first)] + draw(:normal, 3000, each(seed, 30_415)).map(noise => 1000.0 + noise)
-  expect tracker_of(noisy + gauge([(1003.0, 500)])).warning() is some(warning)
-    and warning.too_low.has(50.0)
-}
-
-test "a gauge that has glided to a level still notices a small shift from it" (
-  to: i8,
-  weight: Percent,
-) {
-  (level, share) = (F64(to) + 0.5, F64(weight) / 100.0)
-  settled = glide(-200.0, 5000, x => (1.0 - share) * x + share * level)
-  spike = List.filled(each(0, 1, 20), 30_000.0)
-  expect_shift_noticed(tracker_of(settled + spike), level, level + each(1e-7, 1.0))
-}
-
-expect "{DriftWarning { too_low: [99.0], too_high: [25.0] }}"
-  == "markers lag behind recent readings: p99 is too low, p25 is too high"
