@@ -5,9 +5,9 @@ import random
 
 // Streams of readings.
 
-type Shape = uniform | normal | exponential | lognormal
+pub type Shape = uniform | normal | exponential | lognormal
 
-fn draw(shape: Shape, count: Size, seed: Int) -> List<F64> {
+pub fn draw(shape: Shape, count: Size, seed: Int) -> List<F64> {
   var rng = random.new(seed)
   List.filled_by(count, _ => match shape {
     :uniform => rng.float()
@@ -57,9 +57,9 @@ pub fn glide(from: F64, count: Size, step: fn(F64) -> F64) -> List<F64> {
 }
 
 // Floats of every kind, with the awkward ones made common.
-type Reading = whatever(F64) | small(i8) | huge(i8) | tiny(i8)
+pub type Reading = whatever(F64) | small(i8) | huge(i8) | tiny(i8)
 
-fn Reading.value(self) -> F64 {
+pub fn Reading.value(self) -> F64 {
   match self {
     :whatever(value) => value
     :small(n) => F64(n)
@@ -68,7 +68,7 @@ fn Reading.value(self) -> F64 {
   }
 }
 
-fn finite_values(stream: [Reading]) -> List<F64> {
+pub fn finite_values(stream: [Reading]) -> List<F64> {
   stream.map(reading => reading.value()).filter(value => value.is_finite())
 }
 
@@ -76,9 +76,9 @@ fn finite_values(stream: [Reading]) -> List<F64> {
 
 pub fn usual_layout() -> Layout fails layout.BadPercentile { Layout.new([50.0, 99.0]) }
 
-type Tenths = Int where 0 <= it <= 1000
+pub type Tenths = Int where 0 <= it <= 1000
 
-fn as_percents(named: [Tenths]) -> List<F64> { named.map(n => F64(n) / 10.0) }
+pub fn as_percents(named: [Tenths]) -> List<F64> { named.map(n => F64(n) / 10.0) }
 
 fn layout_of(named: [Tenths]) -> Layout { Layout.new(as_percents(named)) }
 
@@ -152,7 +152,8 @@ pub fn expect_no_warning(take tracker: Tracker, readings: [F64]) {
 
 // Adds 100 readings of a new level. If p50 stays nearer the old one, the warning has to name it,
 // unless it or the old level is within a trillionth of the new one.
-fn expect_shift_noticed(take tracker: Tracker, from: F64, to: F64) {
+pub fn expect_shift_noticed(take tracker: Tracker, from: F64, to: F64)
+    fails NotFinite | layout.BadPercentile {
   halfway = from / 2.0 + to / 2.0
   for _ in 0..100 {
     tracker.add(to)

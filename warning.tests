@@ -41,11 +41,6 @@ test "a steady stream of two values never warns, however large they are" (
   expect_no_warning(tracker_of([]), readings.map(reading => reading / 128.0 * F64.max_value()))
 }
 
-test "two neighboring floats at regular intervals never warn" {
-  next = F64(1.5).nextafter(2.0)
-  expect_no_warning(tracker_of([]), two_values(1.5, next, 20, 100_000))
-}
-
 test "markers that crowd into a tail don't warn while they wait for room there" {
   named: List<F64> = each([90.0, 95.0, 99.0, 99.9, 99.99], [0.01, 0.1, 1.0, 5.0, 10.0])
   expect_no_warning(tracker_of([], named), draw(:normal, 10_000, each(1..=3)))
@@ -176,76 +171,6 @@ test "whatever outliers came before, a percentile that the readings leave behind
   }
 }
 
-test "a spike doesn't hide a shift up between two flat levels" {
-  tracker = tracker_of(gauge([(20.0, 1000), (30_000.0, 1), (60.0, 100)]))
-  expect tracker.estimate(50.0).to_fixed(2) == "22.28"
-  expect tracker.warning() is some(warning) and warning.too_low.has(50.0)
-}
-
-test "a spike that repeats doesn't hide a shift down" {
-  tracker = tracker_of(gauge([(20.0, 1000), (30_000.0, 5), (5.0, 100)]))
-  expect tracker.warning() is some(warning) and warning.too_high.has(50.0)
-}
-
-test "a spike down doesn't hide a shift up" {
-  tracker = tracker_of(gauge([(0.0, 1000), (-1000.0, 1), (10.0, 100)]))
-  expect tracker.warning() is some(warning) and warning.too_low.has(50.0)
-}
-
-test "no spike of one value hides a shift between flat levels" (
-  tenths: List<Tenths>,
-  levels: (Reading, Reading),
-  spike: Reading,
-  held: Run,
-  repeats: Run,
-) {
-  [from, to, peak] = finite_values([levels.0, levels.1, spike]) else return
-  readings = gauge([(from, held), (peak, each(1, 5, repeats))])
-  expect_shift_noticed(tracker_of(readings, as_percents([500] + tenths.first_items(6))), from, to)
-}
-
-test "whatever came before the old level, a spike doesn't hide the shift" (
-  earlier: List<(Reading, Run)>,
-  from: i8,
-  to: i8,
-  spike: Reading,
-  repeats: Run,
-) {
-  peak = if spike.value().is_finite() { spike.value() } else { return }
-  runs = earlier.first_items(4).map(((reading, count)) => (reading.value(), count))
-  history = gauge(runs.filter(run => run.0.is_finite()))
-  readings = history + gauge([(F64(from), 1000), (peak, each(1, 5, repeats))])
-  expect_shift_noticed(tracker_of(readings), F64(from), F64(to))
-}
-
-test "a shift of a billionth is noticed" {
-  (from, to) = each((20.0, 20.000001), (1e9, 1e9 + 1.0))
-  expect tracker_of(gauge([(from, 1000), (to, 100)])).warning() is some(warning)
-    and warning.too_low.has(50.0)
-}
-
-test "a shift of the smallest float is noticed too" {
-  (from, to) = each((9, 10), (11, 12))
-  tiny = F64.from_bits(1)
-  tracker = tracker_of(gauge([(tiny * F64(from), 1000), (0.0, 1), (tiny * F64(to), 100)]))
-  expect tracker.warning() is some(warning) and warning.too_low.has(50.0)
-}
-
-test "a brief spike of several values doesn't hide a shift" {
-  spike = gauge([(30_000.0, 1), (50_000.0, 9), (40_000.0, 2)])
-  tracker = tracker_of(gauge([(20.0, 1000)]) + spike + gauge([(5.0, 100)]))
-  expect tracker.warning() is some(warning) and warning.too_high.has(50.0)
-}
-
-test "brief spikes of nearly the same height aren't taken for a shift" {
-  rounds = List.filled_by(30, n => gauge([(20.0, 200), (30_000.0 + F64(n % 3), 3)]))
-  expect_no_warning(tracker_of([]), rounds.join([]))
-}
-
-test "a spike with no shift never warns" {
-  expect_no_warning(tracker_of([]), gauge([(20.0, 1000), (30_000.0, each(1, 5, 10)), (20.0, 1000)]))
-}
-
 test "warnings don't depend on the readings' unit, or on where their zero is" {
   (scale, zero) = each((1e-300, 0.0), (1e307, 0.0), (1.0, 1000.0), (1.0, -1000.0))
   var plain = tracker_of([]), converted = tracker_of([])
@@ -345,79 +270,6 @@ test "after a burst, the warning lasts until the last named marker has come back
   named: List<F64> = each([50.0, 99.0], [50.0, 99.0, 99.5])
   recovered = tracker_of(burst + draw(:uniform, 20_000, 2), named)
   expect recovered.estimate(99.5) < 1.01 and recovered.warning() is none
-}
-
-// A gauge holds `from` and then glides. The warning has to come, and to be over by the 10,000th.
-fn expect_warning_passes(from: F64, readings: [F64], named: [F64] = [50.0, 99.0]) {
-  var tracker = tracker_of(gauge([(from, 1000)]) + readings[..100], named)
-  expect tracker.warning() is some(warning)
-    and (if readings[99] > from { warning.too_low } else { warning.too_high }).has(50.0)
-
-  for reading in readings[100..9999] { tracker.add(reading) }
-  expect_no_warning(tracker, readings[9999..])
-}
-
-test "a smoothed gauge's warning ends once it has settled" {
-  expect_warning_passes(20.0, glide(20.0, 100_000, x => (x + 60.0) / 2.0))
-  expect_warning_passes(0.0, glide(0.0, 100_000, x => 0.99 * x + 0.2))
-  expect_warning_passes(20.0, glide(20.0, 100_000, x => x / 2.0), named: [50.0])
-}
-
-// How many readings there had been at the last warning, or 0 if there was none. It names only 50,
-// since a long glide from above leaves the true p99 above the level.
-fn last_warning(readings: [F64]) -> Size {
-  var tracker = tracker_of([], named: [50.0])
-  warnings_during(edit tracker, readings).last() else 0
-}
-
-type Percent = Int where 1 <= it <= 95
-
-// Where a gauge has been before it heads for a level.
-type Past = flat | noisy | pulse | round_trip
-
-test "however a gauge glides to a level, its warning ends about as soon as after a jump" (
-  levels: (i8, i8),
-  past: Past,
-  weight: Percent,
-) {
-  (from, to, share) = (F64(levels.0), F64(each(levels.1, 0)), F64(weight) / 100.0)
-  earlier = match past {
-    :flat => gauge([(from, 1000)])
-    :noisy => draw(:normal, 1000, weight).map(noise => from + noise)
-    :pulse => gauge([(to, 1000), (from, 1)])
-    :round_trip => gauge([(to, 1000), (from, 100)])
-  }
-
-  smoothed = glide(from, 12_000, x => (1.0 - share) * x + share * to)
-  windowed = glide(from, weight, x => x + (to - from) / F64(weight + 1)) + List.filled(12_000, to)
-  for later in [smoothed, windowed] {
-    // A slow decay toward 0 takes longer than this to settle.
-    settled = later.find_where(reading => reading == later.last()) else never
-    if settled > 4000 { continue }
-
-    jumped = last_warning(earlier + List.filled(12_000, to))
-    expect last_warning(earlier + later) <= 2 * max(jumped, 2000 + settled)
-  }
-}
-
-test "a noisy gauge that sticks a little way off still warns, wherever it began" (
-  first: i8,
-  seed: u16,
-) {
-  // With seed 30,415, two of the last readings happen to be very close.
-  noisy = [F64(first)] + draw(:normal, 3000, each(seed, 30_415)).map(noise => 1000.0 + noise)
-  expect tracker_of(noisy + gauge([(1003.0, 500)])).warning() is some(warning)
-    and warning.too_low.has(50.0)
-}
-
-test "a gauge that has glided to a level still notices a small shift from it" (
-  to: i8,
-  weight: Percent,
-) {
-  (level, share) = (F64(to) + 0.5, F64(weight) / 100.0)
-  settled = glide(-200.0, 5000, x => (1.0 - share) * x + share * level)
-  spike = List.filled(each(0, 1, 20), 30_000.0)
-  expect_shift_noticed(tracker_of(settled + spike), level, level + each(1e-7, 1.0))
 }
 
 expect "{DriftWarning { too_low: [99.0], too_high: [25.0] }}"
