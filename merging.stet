@@ -47,8 +47,7 @@ pub fn Tracker.merge(take layout: Layout, parts: [Tracker]) -> Tracker
   } else if parts.first_where(part => part.count() == count) is some(only) {
     only.markers.map(marker => Marker { ..marker, lag: Lag.new() })
   } else {
-    pool = Pool.new(parts.map(part => part.curve()))
-    place_markers(pool, layout.marker_percents(), count, whole)
+    place_markers(pool_of(parts), layout.marker_percents(), count, whole)
   }
 
   tolerances = parts.filter_map(part => if part.count() > 0 { part.tolerance } else { none })
@@ -98,6 +97,20 @@ fn merged_ends(parts: [Tracker]) -> Ends {
   }
 
   Ends { low: minimum, high: maximum }
+}
+
+fn pool_of(parts: [Tracker]) -> Pool {
+  proved require all_readings(parts).size <= most_merged
+
+  var curves = List<Curve>()
+  curves.reserve(parts.size)
+  for at, part in parts {
+    invariant pooled_count(curves) == all_readings(parts[..at]).size
+
+    curves.push(part.curve())
+  }
+
+  Pool.new(curves)
 }
 
 // An exact part's markers know better than its tally, which takes a rounding for the same value.

@@ -23,7 +23,7 @@ import ./markers {
   height_at, height_rises_with_rank, heights, ideal_rank, in_order, insert, is_interpolated,
   is_on_line, moved_by_method, rank_of_percentile, spread_of, watch_for_lag,
 }
-import ./pooling { Pool, place_markers }
+import ./pooling { Pool, place_markers, pooled_count }
 import ./rounding { differ }
 import ./tolerance { Tolerance }
 import ./units { Conversion, keeps_between }
