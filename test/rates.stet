@@ -1,4 +1,4 @@
-// Measures the tables under "How far to trust it" in README.md, and fails if a row there differs.
+// Measures README.md's tables of false warnings, shifts and outliers, and fails if a row differs.
 // The seeds are fixed, so a row only changes when the package's behavior does.
 import psquared { Layout, Tracker }
 import random
