@@ -23,9 +23,7 @@ proof fn readings_convert(tracker: Tracker, conversion: Conversion) {
     is_permutation(heights(tracker.markers).map(it => conversion.apply(it)), converted)
   }
 
-  keeps_between(conversion, ends.low, ends.low, ends.high)
   ends_stay_ends(tracker.readings, ends.low, ends.high, conversion)
-  permutation_map(heights(tracker.markers), tracker.readings, reading => conversion.apply(reading))
 }
 
 // The ends are still the ends, though a negative factor swaps them.
