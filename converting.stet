@@ -65,6 +65,9 @@ pub fn Tracker.convert(edit self, factor: F64, offset: F64) fails BadConversion 
 
 // Refuses what no tracker could be converted by.
 fn checked_conversion(factor: F64, offset: F64) -> Conversion fails BadConversion {
+  claim succeeds == (factor != 0.0 and factor.is_finite() and offset.is_finite())
+  claim if succeeds { identical(result, Conversion { factor, offset }) }
+
   if factor == 0.0 { fail :zero_factor }
   if not factor.is_finite() { fail :factor_not_finite }
   if not offset.is_finite() { fail :offset_not_finite }
@@ -86,6 +89,14 @@ fn Tracker.check_ends(self, ends: Ends, conversion: Conversion) fails BadConvers
 // are what its old minimum and maximum have become.
 fn Tracker.refit_to_values(edit self, first: F64, last: F64) {
   proved require @markers.size > 0, first.is_finite(), last.is_finite()
+
+  claim @tolerance.latest == (old @tolerance).latest
+  claim @markers.size == (old @markers).size and every at, before in old @markers {
+    identical(
+      @markers[at],
+      if first == last { Marker { ..before, lag: Lag.new() } } else { before },
+    )
+  }
 
   if first == last {
     // Every reading is at every marker, so none lags.
