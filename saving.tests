@@ -197,9 +197,27 @@ test "any flipped bit under a checksum that fits is refused, or is sound" {
   }
 }
 
-test "random bytes are refused, with or without a checksum that fits" (body: List<u8>) {
-  expect Tracker.restore(usual_layout(), body) fails BadBytes.damaged
+fn expect_refused_as_bad_bytes(body: [u8]) {
+  end = body.size - 4
+  checksum_fits = end >= 1 and body.le32(end) == crc.crc32(0, body[..end])
+  if checksum_fits and body[0] != 1 {
+    number = body[0]
+    expect Tracker.restore(usual_layout(), body) fails BadBytes.unknown_version(number)
+  } else {
+    expect Tracker.restore(usual_layout(), body) fails BadBytes.damaged
+  }
+
   expect Tracker.restore(usual_layout(), sealed(body)) fails BadBytes.damaged
+}
+
+test "random bytes are refused, with or without a checksum that fits" (body: List<u8>) {
+  expect_refused_as_bad_bytes(body)
+}
+
+// The CRC-32 of four such bytes is four more.
+test "eight bytes of 255 have a checksum that fits, and so are of an unknown version" {
+  expect Tracker.restore(usual_layout(), [255; 8]) fails BadBytes.unknown_version(255)
+  expect_refused_as_bad_bytes([255; 8])
 }
 
 test "forgeries that would break a rule are refused" {
