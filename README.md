@@ -70,7 +70,7 @@ fn main() {
 
 Saved bytes are the same on every machine, and take at most 320 for p50 and p99. They carry a version and a checksum, which catches accidents but not forgery. Restoring fails with `BadBytes.damaged` if they were changed, and with `BadBytes.unknown_version` if they're of another version.
 
-A merge is an ordinary tracker, and starts with no warning. It fails with `TooManyReadings` if the parts have more than 10^15 readings. Merging 100,000 parts takes about a second with two percentiles, and up to a minute with twelve.
+A merge is an ordinary tracker, and starts with no warning. It fails with `TooManyReadings` if the parts have more than 10^15 readings. Merging 100,000 parts takes about a second with two percentiles, and up to about a minute with twelve.
 
 ## Changing units
 `convert(factor, offset)` makes each reading x so far count as x × factor + offset, with the product rounded first. Later readings are in the new units. A tracker doesn't know its units, so bring all the parts to the same ones before you merge them.
